@@ -1,0 +1,94 @@
+// What happened on one delivery, and the scorer's notation for it, such as `4`, `2wd` or `nb+1+W`.
+
+// Cricket has no limit on the runs from one ball. This one only keeps an innings' sums in an Int.
+pub type Runs = Int where 0 <= it <= 4_294_967_295
+
+// The umpire's call.
+pub type Call = legal | wide | no_ball
+
+// A batter's innings ends or is suspended. `striker` means the one who faced the ball.
+pub table Departure   | notation: Str | is_wicket: Bool | is_striker: Bool {
+  striker_out         | "w"           | true            | true
+  non_striker_out     | "wn"          | true            | false
+  striker_retires     | "r"           | false           | true
+  non_striker_retires | "rn"          | false           | false
+}
+
+pub data Outcome {
+  call: Call = :legal,
+  off_bat: Runs = 0,
+  byes: Runs = 0,         // Byes, leg byes, or the runs that were taken from a wide.
+  penalty: Runs = 0,      // Awarded by the umpire, so nobody ran them.
+  crossed: Bool = false,  // The batters changed ends once more than the runs show.
+  departure: Departure? = none,
+}
+
+// The runs that are credited to no batter. A wide or a no-ball is worth one by itself.
+pub fn Outcome.extras(self) -> Int {
+  for_call = if @call == :legal { 0 } else { 1 }
+  for_call + @byes + @penalty
+}
+
+// Whether the batters finish the delivery at the other ends from those where they began it.
+pub fn Outcome.changes_ends(self) -> Bool { ((@off_bat + @byes) % 2 == 1) != @crossed }
+
+// A result has at most one part of each kind.
+type PartKind = call | runs | penalty | crossing | departure
+
+// Reads a result, whose parts are joined by `+`. Returns none if it isn't one, or if its parts
+// can't all happen on one ball.
+pub fn parse(notation: Str) -> Outcome? {
+  lowered = notation.lower_ascii()
+  var outcome = Outcome {}, kinds = Set<PartKind>()
+  for part in lowered.split('+') {
+    for kind in try outcome.add_part(part) {
+      if kinds.has(kind) { return none }
+      kinds.add(kind)
+    }
+  }
+
+  outcome
+}
+
+// Returns the kinds that the part takes up, or none if it isn't a part.
+fn Outcome.add_part(edit self, part: Str) -> List<PartKind>? {
+  if Departure.all.first_where(each => each.notation == part) is some(departure) {
+    @departure = departure
+    return [:departure]
+  }
+
+  unit = part.trim_start_chars(ascii_set("0123456789"))
+  digits = part.trim_suffix(unit)
+  count: Runs? = if digits.is_empty() { none } else { try Runs.of(try digits.to_int()) }
+
+  match (count, unit) {
+    (none, ".") => [:runs]
+    (some(runs), "") => {
+      @off_bat = runs
+      [:runs]
+    }
+    (_, "b" | "lb") => {
+      @byes = count else 1
+      [:runs]
+    }
+    (_, "wd") => {
+      // The count includes the wide itself, and nothing else can be scored from one.
+      @call = :wide
+      @byes = try Runs.of((count else 1) - 1)
+      [:call, :runs]
+    }
+    (none, "nb") => {
+      @call = :no_ball
+      [:call]
+    }
+    (some(runs), "p") => {
+      @penalty = runs
+      [:penalty]
+    }
+    (none, "x") => {
+      @crossed = true
+      [:crossing]
+    }
+    else => none
+  }
+}

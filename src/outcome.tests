@@ -1,0 +1,57 @@
+test "each part of the notation" {
+  expect parse(".") == Outcome {}
+  expect parse("0") == Outcome {}
+  expect parse("4") == Outcome { off_bat: 4 }
+  expect parse(each("b", "1b", "lb", "1LB")) == Outcome { byes: 1 }
+  expect parse(each("wd", "1wd")) == Outcome { call: :wide }
+  expect parse("5wd") == Outcome { call: :wide, byes: 4 }
+  expect parse("nb") == Outcome { call: :no_ball }
+  expect parse("5p") == Outcome { penalty: 5 }
+  expect parse("x") == Outcome { crossed: true }
+  expect parse("W") == Outcome { departure: :striker_out }
+  expect parse("Wn") == Outcome { departure: :non_striker_out }
+  expect parse("R") == Outcome { departure: :striker_retires }
+  expect parse("Rn") == Outcome { departure: :non_striker_retires }
+}
+
+test "parts combine in any order" {
+  expect parse(each("nb+4", "4+nb")) == Outcome { call: :no_ball, off_bat: 4 }
+  expect parse("nb+2lb") == Outcome { call: :no_ball, byes: 2 }
+  expect parse("wd+W") == Outcome { call: :wide, departure: :striker_out }
+  expect parse("1+Wn+x") == Outcome { off_bat: 1, crossed: true, departure: :non_striker_out }
+}
+
+test "what isn't a result is refused" {
+  expect parse(each("", "+", "1+", "-1", "1.5", "two", "p", "2W", "2x", "1.", "0wd", "é")) is none
+}
+
+test "parts that can't happen on one ball are refused" {
+  expect parse(each("1+2", "1+1b", "wd+1", "wd+1b", "wd+nb", "W+Wn", "x+x", "5p+5p")) is none
+}
+
+// Scorers disagree on whether `2nb` includes the no-ball's own run, and on who gets the rest.
+test "a no-ball takes no count" { expect parse("2nb") is none }
+
+test "runs are in range" {
+  expect parse("4294967295") == Outcome { off_bat: 4_294_967_295 }
+  expect parse(each("4294967296", "99999999999999999999b")) is none
+}
+
+test "extras, and whether the batters change ends" {
+  (notation, extras, changes_ends) = each(
+    ("1", 0, true),
+    ("2", 0, false),
+    ("3lb", 3, true),
+    ("wd", 1, false),
+    ("2wd", 2, true),
+    ("5wd", 5, false),
+    ("nb", 1, false),
+    ("nb+1", 1, true),
+    ("nb+1b", 2, true),
+    ("5p", 5, false),
+    ("1+x", 0, false),
+    ("2+x", 0, true),
+  )
+  outcome = parse(notation) else panic("the notation is valid")
+  expect (outcome.extras(), outcome.changes_ends()) == (extras, changes_ends)
+}

@@ -1,0 +1,117 @@
+// The state of an innings between two deliveries, and the laws that move it on.
+import ./outcome { Departure, Outcome }
+
+const balls_per_over = 6
+
+// The batters' names, with the one who faces the first ball first.
+pub type BattingOrder = List<Text> where it.size >= 2
+
+pub type Innings {
+  pub readonly striker: Text,
+  pub readonly non_striker: Text,
+  pub readonly waiting: List<Text>,  // The first is next in.
+  pub readonly runs: Map<Text, Int>,
+  pub readonly extras: Int,
+  pub readonly total: Int,
+  pub readonly wickets: Int,
+  pub readonly legal_balls: Size,
+  pub readonly is_all_out: Bool,
+}
+  claim @total == @runs.values().sum() + @extras
+
+pub fn Innings.new(order: BattingOrder) -> Innings {
+  claim result.striker == order[0] and result.non_striker == order[1]
+  claim result.total == 0 and result.legal_balls == 0
+
+  Innings {
+    striker: order[0],
+    non_striker: order[1],
+    waiting: copy order[2..],
+    runs: Map(),
+    extras: 0,
+    total: 0,
+    wickets: 0,
+    legal_balls: 0,
+    is_all_out: false,
+  }
+}
+
+pub fn Innings.runs_of(self, batter: Str) -> Int { @runs.get(batter) else 0 }
+
+// The score as it's written, such as 47/2.
+pub fn Innings.score(self) -> Text { "{@total}/{@wickets}" }
+
+// The number of the next delivery, from 0.1 to 0.6 in the first over. A wide or a no-ball has the
+// same number as the delivery after it.
+pub fn Innings.next_ball(self) -> Text {
+  "{@legal_balls / balls_per_over}.{@legal_balls % balls_per_over + 1}"
+}
+
+// Has `batter` trade places with the striker, whether from the other end, from among those who are
+// waiting or from among those who are out.
+pub fn Innings.give_strike(edit self, batter: Str) {
+  claim @striker == batter
+  claim if batter == old @non_striker { @non_striker == old @striker }
+  claim @runs == old @runs and @extras == old @extras and @legal_balls == old @legal_balls
+
+  if batter == @non_striker {
+    @non_striker = @striker
+  } else if @waiting.find_where(name => name == batter) is some(place) {
+    @waiting[place] = @striker
+  }
+
+  @striker = batter
+}
+
+// Bowls one delivery to the striker.
+pub fn Innings.play(edit self, outcome: Outcome) {
+  require not @is_all_out
+
+  // Each run is counted once, for the batter who faced the ball or else as an extra.
+  claim every batter: Text {
+    @runs_of(batter)
+      == (old self).runs_of(batter) + if batter == old @striker { outcome.off_bat } else { 0 }
+  }
+
+  claim @extras
+    == old @extras + outcome.byes + outcome.penalty + if outcome.call == :legal { 0 } else { 1 }
+
+  claim @legal_balls == old @legal_balls + if outcome.call == :legal { 1 } else { 0 }
+
+  // Odd runs, a crossing and the end of an over each swap the batters once.
+  claim if outcome.departure is none {
+    swaps = outcome.off_bat
+      + outcome.byes
+      + (if outcome.crossed { 1 } else { 0 })
+      + (if outcome.call == :legal and (old @legal_balls) % 6 == 5 { 1 } else { 0 })
+    if swaps % 2 == 1 {
+      @striker == old @non_striker and @non_striker == old @striker
+    } else {
+      @striker == old @striker and @non_striker == old @non_striker
+    }
+  }
+
+  @add_runs(outcome)
+
+  // The new batter goes in first, and so ends up wherever the one who left was running to.
+  if outcome.departure is some(departure) { @replace_batter(departure) }
+  if outcome.changes_ends() { @swap_batters() }
+  if outcome.call == :legal {
+    @legal_balls += 1
+    if @legal_balls % balls_per_over == 0 { @swap_batters() }
+  }
+}
+
+fn Innings.add_runs(edit self, outcome: Outcome) {
+  @runs[@striker] = @runs_of(@striker) + outcome.off_bat
+  @extras += outcome.extras()
+  @total += outcome.off_bat + outcome.extras()
+}
+
+fn Innings.replace_batter(edit self, departure: Departure) {
+  edit batter = if departure.is_striker { @striker } else { @non_striker }
+  if departure.is_wicket { @wickets += 1 } else { @waiting.push(batter) }
+  if @waiting.is_empty() { @is_all_out = true } else { batter = @waiting.remove(0) }
+}
+
+fn Innings.swap_batters(edit self) { swap(edit @striker, edit @non_striker) }

@@ -1,0 +1,145 @@
+// The scorebook's file. Every character that was typed is kept, so that writing a book gives back
+// the text that it was read from.
+import unicode
+import ./cell { Cell }
+import ./innings { BattingOrder }
+import ./outcome { Outcome }
+
+const order_heading = "batters:"
+const byte_order_mark = "\u{feff}"
+
+// Stands for a name or a figure that the scorer has left for the replay to fill in.
+const unknown = "?"
+
+pub data Book { order: BattingOrder, lines: List<Line> }
+
+// `comment` runs from the # to the end of the line, and includes the line break.
+pub data Line { indent: Text, entry: Entry, comment: Text }
+
+pub type Entry =
+  | verbatim(Text)  // The batting order, or nothing.
+  | delivery(Delivery)
+
+// `outcome` is what the text of `result` means.
+pub data Delivery { ball: Cell, batter: Cell, result: Cell, score: Cell, outcome: Outcome }
+
+// Why a book can't be used, in words for the scorer.
+pub data Problem { line_number: Int? = none, message: Text }
+
+pub fn parse(text: Str) -> Book {
+  var order: BattingOrder? = none, lines = List<Line>()
+  for index, typed in text.split_inclusive('\n') {
+    (indent, body, comment) = split_line(typed)
+    entry = parse_entry(body, edit order) catch problem {
+      fail Problem { line_number: index + 1, message: problem.message }
+    }
+
+    lines.push(Line { indent, entry, comment })
+  }
+
+  Book { order: order else fail missing_order(), lines }
+}
+
+pub fn Book.typed(self) -> Text { @lines.map(line => line.typed()).join("") }
+
+fn Line.typed(self) -> Text {
+  body = match @entry {
+    :verbatim(text) => text
+    :delivery(Delivery { ball, batter, result, score, .. }) =>
+      ball.typed() + batter.typed() + result.typed() + score.typed()
+  }
+
+  @indent + body + @comment
+}
+
+// Returns the indent, the body and the comment.
+fn split_line(typed: Str) -> (Str, Str, Str) {
+  rest = typed.trim_prefix(byte_order_mark).trim_start()
+  body_size = rest.find('#') else rest.trim_end().size
+  (typed[..typed.size - rest.size], rest[..body_size], rest[body_size..])
+}
+
+// `order` is the batting order, once a line has given it.
+fn parse_entry(body: Str, edit order: BattingOrder?) -> Entry {
+  if body.is_empty() { return :verbatim("") }
+  if body.first_bytes(order_heading.size).equals_no_case_ascii(order_heading) {
+    if order is not none {
+      fail problem("a second batting order; give each innings its own file")
+    }
+
+    order = parse_order(body[order_heading.size..])
+    return :verbatim(body)
+  }
+
+  :delivery(parse_delivery(body, order else fail missing_order()))
+}
+
+fn parse_order(list: Str) -> BattingOrder {
+  var names = List<Text>()
+  for typed in list.split(',') {
+    name = typed.trim()
+    if name.is_empty() or name == unknown or name.has('!') or name.has_controls() {
+      fail problem("\"{name}\" can't be a batter's name")
+    }
+
+    if names.has(name) { fail problem("{name} is in the batting order twice") }
+    names.push(name)
+  }
+
+  BattingOrder.of(names) else fail problem("the batting order needs at least two names")
+}
+
+// A name may have spaces in it, so it's whatever is left between the other columns.
+fn parse_delivery(body: Str, order: BattingOrder) -> Delivery {
+  (ball, after_ball) = split_first_cell(body)
+  (before_score, score) = split_last_cell(after_ball)
+  (name, result) = split_last_cell(before_score)
+  if name.is_empty() {
+    fail problem("expected a ball, a batter, a result and a score, as in: 0.1 {order[0]} 4 4/0")
+  }
+
+  batter = Cell(name)
+  check(ball, is_pair(ball.text, '.'), "a ball's number, such as 0.1")
+  check(batter, order.has(batter.text), "in the batting order")
+  check(score, is_pair(score.text, '/'), "a score, such as 47/2")
+  Delivery { ball, batter, result, score, outcome: parse_result(result) }
+}
+
+fn parse_result(result: Cell) -> Outcome {
+  outcome.parse(result.text)
+    else fail problem("\"{result.marked()}\" isn't a result, such as 4, wd, nb+2, 1lb or W")
+}
+
+// A cell that the replay derives has to be valid, or else left unknown.
+fn check(cell: Cell, is_valid: Bool, expected: Str) {
+  if not is_valid and cell.marked() != unknown {
+    fail problem("\"{cell.marked()}\" isn't {expected}")
+  }
+}
+
+// The replay compares figures as text, so each number has just one spelling.
+fn is_number(text: Str) -> Bool { text.to_u64() is some(number) and "{number}" == text }
+
+fn is_pair(text: Str, separator: Ascii) -> Bool {
+  (first, some(second)) = text.cut(separator) else return false
+  is_number(first) and is_number(second)
+}
+
+fn split_first_cell(text: Str) -> (Cell, Str) {
+  (_, after_word) = unicode.split_prefix_where(text, is_in_word)
+  rest = after_word.trim_start()
+  (Cell(text[..text.size - rest.size]), rest)
+}
+
+fn split_last_cell(text: Str) -> (Str, Cell) {
+  (rest, _) = unicode.split_suffix_where(text.trim_end(), is_in_word)
+  (rest, Cell(text[rest.size..]))
+}
+
+fn is_in_word(character: Char) -> Bool { character is not (' ' | '\t') }
+
+fn problem(message: Str) -> Problem { Problem { message } }
+
+fn missing_order() -> Problem {
+  problem("expected the batting order first, as in: {order_heading} Asha, Ben, Cal")
+}

@@ -1,0 +1,54 @@
+const untidy = "\u{feff}# Away, 12 June\r\n\r\n Batters: J Smith ,Zoë # won the toss\r\n"
+  + "0.1\tJ Smith!\t4\t4/0#four # and more!\r\n   ? ? WD! ?  \n  \n0.2!  Zoë  .  5/0!  # no break"
+
+fn refusal(text: Str) -> Text {
+  _ = parse(text) catch problem { return "{problem.line_number else 0}: {problem.message}" }
+  "accepted"
+}
+
+test "a book is written back exactly as it was typed" { expect parse(untidy).typed() == untidy }
+
+test "a delivery's columns and marks" {
+  book = parse(untidy)
+  expect book.order == ["J Smith", "Zoë"]
+  :delivery(delivery) = book.lines[3].entry else panic("the fourth line is a delivery")
+  expect (delivery.ball.text, delivery.ball.is_certain) == ("0.1", false)
+  expect (delivery.batter.text, delivery.batter.is_certain) == ("J Smith", true)
+  expect delivery.outcome == Outcome { off_bat: 4 }
+  expect delivery.score.text == "4/0"
+  expect book.lines[3].comment == "#four # and more!\r\n"
+}
+
+test "a damaged book is either refused or kept exactly" (position: u16, inserted: Text, cut: u8) {
+  before = untidy.first_bytes(Int(position) % untidy.size)
+  after = untidy.last_bytes(max(untidy.size - before.size - Int(cut) % 4, 0))
+  text = before + inserted + after
+  book = parse(text) catch _ { return }
+  expect book.typed() == text
+}
+
+test "a mistake in the batting order" {
+  missing = "expected the batting order first, as in: batters: Asha, Ben, Cal"
+  expect refusal(each("", "# rained off\n")) == "0: {missing}"
+  expect refusal("0.1 A 1 1/0\nbatters: A, B") == "1: {missing}"
+  expect refusal("batters: A") == "1: the batting order needs at least two names"
+  expect refusal("batters: A, B, A") == "1: A is in the batting order twice"
+  name = each("", "?", "B!", "B\rC")
+  expect refusal("batters: A, {name}") == "1: \"{name}\" can't be a batter's name"
+  expect refusal("batters: A, B\nbatters: C, D")
+    == "2: a second batting order; give each innings its own file"
+}
+
+test "a mistake in a delivery" {
+  (line, message) = each(
+    ("0.1 A 1", "expected a ball, a batter, a result and a score, as in: 0.1 A 4 4/0"),
+    ("1 A 1 1/0", `"1" isn't a ball's number, such as 0.1`),
+    ("0.1 C 1 1/0", `"C" isn't in the batting order`),
+    ("0.1 A 1 W 1/1", `"A 1" isn't in the batting order`),
+    ("0.1 ?! 1 1/0", `"?!" isn't in the batting order`),
+    ("0.1 A ? 1/0", `"?" isn't a result, such as 4, wd, nb+2, 1lb or W`),
+    ("0.1 A 1 1", `"1" isn't a score, such as 47/2`),
+    ("0.1 A 1 01/0!", `"01/0!" isn't a score, such as 47/2`),
+  )
+  expect refusal("batters: A, B\n\n{line}\n") == "3: {message}"
+}

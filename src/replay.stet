@@ -1,0 +1,91 @@
+// Replays a book's results from the first ball, and brings its derived names and figures into line.
+import ./book { Book, Delivery, Line, Problem }
+import ./cell { Cell }
+import ./innings { Innings }
+
+// A cell that the replay disagreed with. If it's certain, it's a contradiction and was kept.
+// Otherwise it was rewritten.
+pub data Difference { column: Text, typed: Text, replayed: Text, is_certain: Bool }
+
+// `differences` has a list for each of the book's lines.
+pub data Replay { book: Book, differences: List<List<Difference>>, innings: Innings }
+
+pub fn replay(original: Book) -> Replay {
+  claim if succeeds { result.book.lines.size == original.lines.size }
+  claim if succeeds {
+    every at in 0..original.lines.size { is_preserved(original.lines[at], result.book.lines[at]) }
+  }
+
+  var innings = Innings(original.order), lines = List<Line>()
+  var differences = List<List<Difference>>()
+  for index, typed in original.lines {
+    var line = typed
+    differences.push(match edit line.entry {
+      :verbatim(_) => []
+      :delivery(delivery) => {
+        if innings.is_all_out { fail after_all_out(index + 1) }
+        replay_delivery(edit innings, edit delivery)
+      }
+    })
+
+    lines.push(line)
+  }
+
+  Replay { book: Book { order: original.order, lines }, differences, innings }
+}
+
+fn replay_delivery(edit innings: Innings, edit delivery: Delivery) -> List<Difference> {
+  require not innings.is_all_out
+
+  // The line names the batter who was seen, or else the one on strike, and that's who gets its
+  // runs.
+  claim delivery.batter.text
+    == if (old delivery).batter.is_certain {
+      (old delivery).batter.text
+    } else {
+      (old innings).striker
+    }
+
+  claim innings.runs_of(delivery.batter.text)
+    == (old innings).runs_of(delivery.batter.text) + delivery.outcome.off_bat
+  claim delivery.score.is_certain or delivery.score.text == innings.score()
+
+  var differences = List<Difference>()
+  reconcile(edit delivery.ball, "ball", innings.next_ball(), edit differences)
+  reconcile(edit delivery.batter, "batter", innings.striker, edit differences)
+  if delivery.batter.is_certain { innings.give_strike(delivery.batter.text) }
+  innings.play(delivery.outcome)
+  reconcile(edit delivery.score, "score", innings.score(), edit differences)
+  differences
+}
+
+fn reconcile(edit cell: Cell, column: Str, replayed: Str, edit differences: List<Difference>) {
+  claim if (old cell).is_certain { cell == old cell } else { cell.text == replayed }
+  claim cell.is_certain == (old cell).is_certain
+
+  if cell.text == replayed { return }
+  differences.push(Difference { column, typed: cell.text, replayed, is_certain: cell.is_certain })
+  if not cell.is_certain { cell.rewrite(replayed) }
+}
+
+fn after_all_out(line_number: Int) -> Problem {
+  Problem { line_number, message: "a delivery after the last batter in the batting order is out" }
+}
+
+// Whether `after` still has all that was the scorer's own in `before`: its comment, its result and
+// whatever she marked as certain.
+pub spec fn is_preserved(before: Line, after: Line) -> Bool {
+  after.comment == before.comment and match before.entry {
+    :verbatim(_) => after.entry == before.entry
+    :delivery(was) => after.entry is :delivery(now)
+      and now.result == was.result
+      and now.outcome == was.outcome
+      and keeps_certain(was.ball, now.ball)
+      and keeps_certain(was.batter, now.batter)
+      and keeps_certain(was.score, now.score)
+  }
+}
+
+spec fn keeps_certain(before: Cell, after: Cell) -> Bool {
+  if before.is_certain { after == before } else { not after.is_certain }
+}

@@ -1,0 +1,60 @@
+import ./book as books
+
+const order = "batters: Asha, Ben, Cal, Dev\n"
+
+fn replay_lines(lines: [Str]) -> Replay { replay(books.parse(order + lines.join("\n"))) }
+
+fn Replay.lines(self) -> List<Text> {
+  typed = @book.typed()
+  typed.lines()[1..].map(line => copy line)
+}
+
+fn Replay.contradictions(self) -> List<Text> {
+  @differences.join([])
+    .filter(each => each.is_certain)
+    .map(each => "{each.typed} v {each.replayed}")
+}
+
+test "derived cells are rewritten around the comments" {
+  replayed = replay_lines([
+    "0.1  Asha  1   2/0  # pushed to cover",
+    "# drinks",
+    "0.2  Asha  wd  2/0",
+    "?    ?     W   ?    # bowled",
+  ])
+  expect replayed.lines() == [
+    "0.1  Asha  1   1/0  # pushed to cover",
+    "# drinks",
+    "0.2  Ben   wd  2/0",
+    "0.2  Ben   W   2/1  # bowled",
+  ]
+  expect replayed.contradictions() == []
+}
+
+test "the replay takes its batter from an observation" {
+  replayed = replay_lines(["0.1 Asha 1 ?", "0.2 Asha! 4 ?", "0.3 ? 1 ?", "0.4 Ben! 2 ?"])
+  expect replayed.lines()
+    == ["0.1 Asha 1 1/0", "0.2 Asha! 4 5/0", "0.3 Asha 1 6/0", "0.4 Ben! 2 8/0"]
+  expect replayed.contradictions() == ["Asha v Ben"]
+  expect (replayed.innings.runs_of("Asha"), replayed.innings.runs_of("Ben")) == (6, 2)
+}
+
+test "a batter who was seen bats on, though the replay had him out" {
+  replayed = replay_lines(["? ? 1 ?", "? ? W ?", "? ? 1 ?", "? Ben! 1 ?", "? ? . ?"])
+  expect replayed.lines()[3..] == ["0.4 Ben! 1 3/1", "0.5 Cal . 3/1"]
+  expect replayed.contradictions() == ["Ben v Asha"]
+}
+
+test "a certain score or ball is kept, and doesn't steer the replay" {
+  replayed = replay_lines(["0.1 Asha wd 2/0!", "0.2! Asha 4 6/0", "0.3 Asha . 6/0"])
+  expect replayed.lines() == ["0.1 Asha wd 2/0!", "0.2! Asha 4 5/0", "0.2 Asha . 5/0"]
+  expect replayed.contradictions() == ["2/0 v 1/0", "0.2 v 0.1"]
+}
+
+test "nobody bats once the side is all out" {
+  expect replay_lines(["? ? W ?", "? ? W ?", "? ? W ?", "# tea"]).innings.score() == "0/3"
+  expect replay_lines(["? ? W ?", "? ? W ?", "? ? W ?", "? Ben! 1 ?"]) fails Problem {
+    line_number: some(5),
+    ..,
+  }
+}

@@ -1,0 +1,42 @@
+// What the scorer is told about a replay.
+import ./replay { Difference, Replay }
+
+pub fn has_contradictions(replayed: Replay) -> Bool {
+  replayed.differences.any(on_line => on_line.any(difference => difference.is_certain))
+}
+
+// The contradictions come after the rewrites, so that a long list of those can't hide them.
+pub fn describe(replayed: Replay) -> Text {
+  var rewrites = "", contradictions = ""
+  for index, on_line in replayed.differences {
+    rewritten = on_line.filter(difference => not difference.is_certain).map(describe_rewrite)
+    if not rewritten.is_empty() { rewrites.add("  line {index + 1}: {rewritten.join(", ")}\n") }
+    for difference in on_line {
+      if difference.is_certain {
+        contradictions.add("  line {index + 1}: {describe_contradiction(difference)}\n")
+      }
+    }
+  }
+
+  section("Rewritten", rewrites)
+    + section("Contradictions", contradictions)
+    + describe_totals(replayed)
+}
+
+fn section(heading: Str, lines: Str) -> Text {
+  if lines.is_empty() { "" } else { "{heading}:\n{lines}" }
+}
+
+fn describe_rewrite(difference: Difference) -> Text {
+  "{difference.column} {difference.typed} -> {difference.replayed}"
+}
+
+fn describe_contradiction(difference: Difference) -> Text {
+  "you saw {difference.column} {difference.typed}, but the replay has {difference.replayed}"
+}
+
+fn describe_totals(replayed: Replay) -> Text {
+  innings = replayed.innings
+  batters = replayed.book.order.map(name => "{name} {innings.runs_of(name)}")
+  "{batters.join(" + ")} + extras {innings.extras} = {innings.score()}\n"
+}

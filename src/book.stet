@@ -105,7 +105,7 @@ fn parse_delivery(body: Str, order: BattingOrder) -> Delivery {
   Delivery { ball, batter, result, score, outcome: parse_result(result) }
 }
 
-fn parse_result(result: Cell) -> Outcome {
+pub fn parse_result(result: Cell) -> Outcome {
   outcome.parse(result.text)
     else fail problem("\"{result.marked()}\" isn't a result, such as 4, wd, nb+2, 1lb or W")
 }

@@ -3,8 +3,9 @@ import cli
 import io
 import system
 import ./book { Problem }
-import ./replay { Replay }
+import ./correction { Correction }
 import ./report
+import ./revision { Revision }
 
 // Carries a corrected delivery through a cricket scorebook.
 data Options {
@@ -13,6 +14,7 @@ data Options {
 }
 
 type Command =
+  | correct(file: cli.File, ball: Text, result: Text)  // replace a ball's result, then replay
   | replay(file: cli.File)  // work out the names and totals again from the results
 
 Options is cli.Cli { dry_run as "-n --dry-run", command as "COMMAND" }
@@ -23,43 +25,52 @@ const exit_report_lost: u8 = 3
 
 fn main() -> u8 {
   options = cli.read<Options>("scorebook") catch e { return cli.report(e) }
-  :replay(file) = options.command
-  replayed = revise_file(file.path(), options.dry_run) catch e {
+  match options.command {
+    :replay(file) => run(file, none, options.dry_run)
+    :correct(file, ball, result) => {
+      correction = Correction(ball, result) catch e { return report_error(exit_refused, e.message) }
+      run(file, correction, options.dry_run)
+    }
+  }
+}
+
+fn run(file: cli.File, correction: Correction?, is_dry_run: Bool) -> u8 {
+  revised = revise_file(file.path(), correction, is_dry_run) catch e {
     return match e {
       io.Error(error) => report_error(exit_refused, "{error.unquoted()}")
       Problem(problem) => report_error(exit_refused, locate(problem, file.text()))
     }
   }
 
-  ending = if options.dry_run { "Dry run: the file wasn't changed.\n" } else { "" }
-  io.write_stdout(report.describe(replayed) + ending) catch e {
+  ending = if is_dry_run { "Dry run: the file wasn't changed.\n" } else { "" }
+  io.write_stdout(report.describe(revised) + ending) catch e {
     return report_error(exit_report_lost, "the replay finished, but its report was lost: {e}")
   }
 
-  if report.has_contradictions(replayed) { exit_contradicted } else { 0 }
+  if report.has_contradictions(revised.replayed) { exit_contradicted } else { 0 }
 }
 
-fn revise_file(path: Path, is_dry_run: Bool) -> Replay {
+fn revise_file(path: Path, correction: Correction?, is_dry_run: Bool) -> Revision {
   claim if is_dry_run { io.update never called }
   claim never uses files except [files.read, io.update]
 
-  if is_dry_run { return revise(io.read(path)) }
+  if is_dry_run { return revise(io.read(path), correction) }
 
   // Two runs on one file take turns here, so neither loses the other's work.
-  var saved: Replay? = none
+  var saved: Revision? = none
   io.update(path, contents => {
-    replayed = revise(contents else fail io.error(path, :missing))
-    typed = replayed.book.typed()
-    saved = replayed
+    revised = revise(contents else fail io.error(path, :missing), correction)
+    typed = revised.replayed.book.typed()
+    saved = revised
     typed.into_bytes()
   })
 
   saved else panic("an update that succeeds has called its function")
 }
 
-fn revise(contents: [u8]) -> Replay {
+fn revise(contents: [u8], correction: Correction?) -> Revision {
   text = contents.utf8() else fail Problem { message: "isn't UTF-8 text" }
-  replay.replay(book.parse(text))
+  Revision(book.parse(text), correction)
 }
 
 fn locate(problem: Problem, file_name: Str) -> Text {

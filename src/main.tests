@@ -1,6 +1,7 @@
 // These tests run the real main on a simulated machine.
 import server/scenarios {
-  CommandResult, check_all_or_nothing, read_file, run_command, start_command, write_file,
+  CommandResult, check_all_or_nothing, check_concurrent, read_file, run_command, start_command,
+  write_file,
 }
 
 const sketch = """
@@ -29,6 +30,18 @@ const sketch_report = """
 
   """
 
+const over = """
+  batters: Asha, Ben
+  0.1  Asha  2  2/0  # looked tight
+  0.2  Asha  4  6/0  # through the covers
+  0.3  Asha  .  6/0
+  0.4  Asha! 1  7/0  # I'm sure it was Asha
+  0.5  Ben   .  7/0
+  0.6  Ben   .  7/0
+  1.1  Asha  2  9/0
+
+  """
+
 // Runs a test's commands on a machine where the file `book` holds this text.
 fn with_book(text: Str, scene: fn()) {
   scenarios.run(main, autostart: false, files: [("book", text)], scene)
@@ -49,6 +62,60 @@ test "a book that agrees with its replay gets just its totals" with scenarios {
   with_book("batters: A, B\n0.1 A! 4 4/0!", () => {
     expect run_command("replay book") == CommandResult { stdout: "A 4 + B 0 + extras 0 = 4/0\n" }
     expect read_file("book") == "batters: A, B\n0.1 A! 4 4/0!"
+  })
+}
+
+test "a two was really a single" with scenarios {
+  report = """
+    Corrected line 2: 2 -> 1
+    Rewritten:
+      line 2: score 2/0 -> 1/0
+      line 3: batter Asha -> Ben, score 6/0 -> 5/0
+      line 4: batter Asha -> Ben, score 6/0 -> 5/0
+      line 5: score 7/0 -> 6/0
+      line 6: score 7/0 -> 6/0
+      line 7: score 7/0 -> 6/0
+      line 8: score 9/0 -> 8/0
+    Contradictions:
+      line 5: you saw batter Asha, but the replay has Ben
+    Asha 4 + Ben 4 + extras 0 = 8/0
+
+    """
+  corrected = """
+    batters: Asha, Ben
+    0.1  Asha  1  1/0  # looked tight
+    0.2  Ben   4  5/0  # through the covers
+    0.3  Ben   .  5/0
+    0.4  Asha! 1  6/0  # I'm sure it was Asha
+    0.5  Ben   .  6/0
+    0.6  Ben   .  6/0
+    1.1  Asha  2  8/0
+
+    """
+  with_book(over, () => {
+    expect run_command("correct book 0.1 1") == CommandResult { exit_code: 1, stdout: report }
+    expect read_file("book") == corrected
+  })
+}
+
+test "a wide moves the end of the over, and correcting it back restores the book" with scenarios {
+  with_book(over, () => {
+    expect run_command("correct book 0.5 wd").exit_code == 0
+    expect read_file("book") is some(text)
+      and text.ends_with("0.5  Ben   wd 8/0\n0.5  Ben   .  8/0\n0.6  Ben   2  10/0\n")
+    expect run_command("correct book line:6 .").exit_code == 0
+    expect read_file("book") == over
+  })
+}
+
+test "a correction that's refused changes nothing" with scenarios {
+  with_book(over, () => {
+    expect run_command("correct book 9.1 1") == refused("book: there's no ball 9.1")
+    expect run_command("correct book 0.1 one")
+      == refused(`"one" isn't a result, such as 4, wd, nb+2, 1lb or W`)
+    expect run_command("correct book 0.6 W")
+      == refused("book:8: a delivery after the last batter in the batting order is out")
+    expect read_file("book") == over
   })
 }
 
@@ -80,6 +147,15 @@ test "a file that can't be used is refused and left alone" with scenarios {
 
 test "whatever fails, the file is the old one or the new one" with scenarios {
   with_book("batters: A, B\n? ? 1 ?\n", () => check_all_or_nothing("replay book"))
+}
+
+test "whatever fails, a correction is made in full or not at all" with scenarios {
+  with_book(over, () => check_all_or_nothing("correct book 0.2 6"))
+}
+
+test "two corrections at once act as if one ran after the other" with scenarios {
+  second = each("correct book 0.5 3", "correct book 0.2 1", "replay book --dry-run")
+  with_book(over, () => check_concurrent("correct book 0.2 6", second))
 }
 
 test "a report that nobody reads has its own exit code" with scenarios {

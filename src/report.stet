@@ -1,12 +1,24 @@
 // What the scorer is told about a replay.
+import ./correction { Corrected }
 import ./replay { Difference, Replay }
+import ./revision { Revision }
 
 pub fn has_contradictions(replayed: Replay) -> Bool {
   replayed.differences.any(on_line => on_line.any(difference => difference.is_certain))
 }
 
+pub fn describe(revised: Revision) -> Text {
+  (revised.corrected.map(describe_correction) else "")
+    + describe_differences(revised.replayed)
+    + describe_totals(revised.replayed)
+}
+
+fn describe_correction(corrected: Corrected) -> Text {
+  "Corrected line {corrected.index + 1}: {corrected.before} -> {corrected.after}\n"
+}
+
 // The contradictions come after the rewrites, so that a long list of those can't hide them.
-pub fn describe(replayed: Replay) -> Text {
+fn describe_differences(replayed: Replay) -> Text {
   var rewrites = "", contradictions = ""
   for index, on_line in replayed.differences {
     rewritten = on_line.filter(difference => not difference.is_certain).map(describe_rewrite)
@@ -18,9 +30,7 @@ pub fn describe(replayed: Replay) -> Text {
     }
   }
 
-  section("Rewritten", rewrites)
-    + section("Contradictions", contradictions)
-    + describe_totals(replayed)
+  section("Rewritten", rewrites) + section("Contradictions", contradictions)
 }
 
 fn section(heading: Str, lines: Str) -> Text {

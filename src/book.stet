@@ -6,6 +6,7 @@ import ./innings { BattingOrder }
 import ./outcome { Outcome }
 
 const order_heading = "batters:"
+const tally_mark = "="
 const byte_order_mark = "\u{feff}"
 
 // Stands for a name or a figure that the scorer has left for the replay to fill in.
@@ -19,9 +20,16 @@ pub data Line { indent: Text, entry: Entry, comment: Text }
 pub type Entry =
   | verbatim(Text)  // The batting order, or nothing.
   | delivery(Delivery)
+  | tally(Tally)
 
 // `outcome` is what the text of `result` means.
 pub data Delivery { ball: Cell, batter: Cell, result: Cell, score: Cell, outcome: Outcome }
+
+// A total as it stands at this point in the innings, such as `= Asha 12`. `label` is all that comes
+// before the figure.
+pub data Tally { label: Text, subject: Subject, figure: Cell }
+
+pub type Subject = batter(Text) | extras | team
 
 // Why a book can't be used, in words for the scorer.
 pub data Problem { line_number: Int? = none, message: Text }
@@ -47,6 +55,7 @@ fn Line.typed(self) -> Text {
     :verbatim(text) => text
     :delivery(Delivery { ball, batter, result, score, .. }) =>
       ball.typed() + batter.typed() + result.typed() + score.typed()
+    :tally(tally) => tally.label + tally.figure.typed()
   }
 
   @indent + body + @comment
@@ -71,22 +80,33 @@ fn parse_entry(body: Str, edit order: BattingOrder?) -> Entry {
     return :verbatim(body)
   }
 
-  :delivery(parse_delivery(body, order else fail missing_order()))
+  names = order else fail missing_order()
+  if body.starts_with(tally_mark) {
+    :tally(parse_tally(body, names))
+  } else {
+    :delivery(parse_delivery(body, names))
+  }
 }
 
 fn parse_order(list: Str) -> BattingOrder {
   var names = List<Text>()
   for typed in list.split(',') {
     name = typed.trim()
-    if name.is_empty() or name == unknown or name.has('!') or name.has_controls() {
-      fail problem("\"{name}\" can't be a batter's name")
-    }
-
+    if not is_name(name) { fail problem("\"{name}\" can't be a batter's name") }
     if names.has(name) { fail problem("{name} is in the batting order twice") }
     names.push(name)
   }
 
   BattingOrder.of(names) else fail problem("the batting order needs at least two names")
+}
+
+// A name mustn't be mistaken for anything else that can stand in its place.
+fn is_name(name: Str) -> Bool {
+  name != ""
+    and name != unknown
+    and parse_subject(name) is :batter(_)
+    and not name.has('!')
+    and not name.has_controls()
 }
 
 // A name may have spaces in it, so it's whatever is left between the other columns.
@@ -101,13 +121,38 @@ fn parse_delivery(body: Str, order: BattingOrder) -> Delivery {
   batter = Cell(name)
   check(ball, is_pair(ball.text, '.'), "a ball's number, such as 0.1")
   check(batter, order.has(batter.text), "in the batting order")
-  check(score, is_pair(score.text, '/'), "a score, such as 47/2")
+  check_score(score)
   Delivery { ball, batter, result, score, outcome: parse_result(result) }
 }
 
 pub fn parse_result(result: Cell) -> Outcome {
   outcome.parse(result.text)
     else fail problem("\"{result.marked()}\" isn't a result, such as 4, wd, nb+2, 1lb or W")
+}
+
+fn parse_tally(body: Str, order: BattingOrder) -> Tally {
+  (label, figure) = split_last_cell(body)
+  subject = parse_subject(label.trim_prefix(tally_mark).trim())
+  if subject is :batter(name) and not order.has(name) {
+    fail problem("expected a batter, extras or total, and a figure, as in: = {order[0]} 12")
+  }
+
+  match subject {
+    :batter(_) | :extras => check(figure, is_number(figure.text), "a number of runs")
+    :team => check_score(figure)
+  }
+
+  Tally { label, subject, figure }
+}
+
+fn parse_subject(name: Str) -> Subject {
+  if name.equals_no_case_ascii("extras") { return :extras }
+  if name.equals_no_case_ascii("total") { return :team }
+  :batter(name)
+}
+
+fn check_score(score: Cell) {
+  check(score, is_pair(score.text, '/'), "a score, such as 47/2")
 }
 
 // A cell that the replay derives has to be valid, or else left unknown.

@@ -1,5 +1,6 @@
 const untidy = "\u{feff}# Away, 12 June\r\n\r\n Batters: J Smith ,Zoë # won the toss\r\n"
-  + "0.1\tJ Smith!\t4\t4/0#four # and more!\r\n   ? ? WD! ?  \n  \n0.2!  Zoë  .  5/0!  # no break"
+  + "0.1\tJ Smith!\t4\t4/0#four # and more!\r\n   ? ? WD! ?  \n  \n=J Smith  4! \n"
+  + "0.2!  Zoë  .  5/0!  # no break"
 
 fn refusal(text: Str) -> Text {
   _ = parse(text) catch problem { return "{problem.line_number else 0}: {problem.message}" }
@@ -33,7 +34,7 @@ test "a mistake in the batting order" {
   expect refusal("0.1 A 1 1/0\nbatters: A, B") == "1: {missing}"
   expect refusal("batters: A") == "1: the batting order needs at least two names"
   expect refusal("batters: A, B, A") == "1: A is in the batting order twice"
-  name = each("", "?", "B!", "B\rC")
+  name = each("", "?", "B!", "B\rC", "extras", "Total")
   expect refusal("batters: A, {name}") == "1: \"{name}\" can't be a batter's name"
   expect refusal("batters: A, B\nbatters: C, D")
     == "2: a second batting order; give each innings its own file"
@@ -51,4 +52,17 @@ test "a mistake in a delivery" {
     ("0.1 A 1 01/0!", `"01/0!" isn't a score, such as 47/2`),
   )
   expect refusal("batters: A, B\n\n{line}\n") == "3: {message}"
+}
+
+test "a mistake in a total" {
+  expected = "expected a batter, extras or total, and a figure, as in: = A 12"
+  (line, message) = each(
+    ("=", expected),
+    ("= A", expected),
+    ("= C 4", expected),
+    ("= A 4/0", `"4/0" isn't a number of runs`),
+    ("= extras -1", `"-1" isn't a number of runs`),
+    ("= total 4", `"4" isn't a score, such as 47/2`),
+  )
+  expect refusal("batters: A, B\n{line}\n") == "2: {message}"
 }

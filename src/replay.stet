@@ -1,5 +1,5 @@
 // Replays a book's results from the first ball, and brings its derived names and figures into line.
-import ./book { Book, Delivery, Line, Problem }
+import ./book { Book, Delivery, Line, Problem, Tally }
 import ./cell { Cell }
 import ./innings { Innings }
 
@@ -26,6 +26,7 @@ pub fn replay(original: Book) -> Replay {
         if innings.is_all_out { fail after_all_out(index + 1) }
         replay_delivery(edit innings, edit delivery)
       }
+      :tally(tally) => replay_tally(innings, edit tally)
     })
 
     lines.push(line)
@@ -59,6 +60,18 @@ fn replay_delivery(edit innings: Innings, edit delivery: Delivery) -> List<Diffe
   differences
 }
 
+fn replay_tally(innings: Innings, edit tally: Tally) -> List<Difference> {
+  (column, figure) = match tally.subject {
+    :batter(name) => ("{name}'s runs", "{innings.runs_of(name)}")
+    :extras => ("extras", "{innings.extras}")
+    :team => ("total", innings.score())
+  }
+
+  var differences = List<Difference>()
+  reconcile(edit tally.figure, column, figure, edit differences)
+  differences
+}
+
 fn reconcile(edit cell: Cell, column: Str, replayed: Str, edit differences: List<Difference>) {
   claim if (old cell).is_certain { cell == old cell } else { cell.text == replayed }
   claim cell.is_certain == (old cell).is_certain
@@ -83,6 +96,9 @@ pub spec fn is_preserved(before: Line, after: Line) -> Bool {
       and keeps_certain(was.ball, now.ball)
       and keeps_certain(was.batter, now.batter)
       and keeps_certain(was.score, now.score)
+    :tally(was) => after.entry is :tally(now)
+      and now.label == was.label
+      and keeps_certain(was.figure, now.figure)
   }
 }
 

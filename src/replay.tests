@@ -51,6 +51,22 @@ test "a certain score or ball is kept, and doesn't steer the replay" {
   expect replayed.contradictions() == ["2/0 v 1/0", "0.2 v 0.1"]
 }
 
+test "totals are those at their place in the innings" {
+  replayed = replay_lines([
+    "? ? nb+1 ?",
+    "= Asha 2  # at drinks",
+    "= Ben 4!",
+    "? ? 4 ?",
+    "= Ben 4!",
+    "= Dev ?",
+    "= Extras ?",
+    "= total 7/0",
+  ])
+  expect replayed.lines()[1..3] == ["= Asha 1  # at drinks", "= Ben 4!"]
+  expect replayed.lines()[4..] == ["= Ben 4!", "= Dev 0", "= Extras 1", "= total 6/0"]
+  expect replayed.contradictions() == ["4 v 0"]
+}
+
 test "nobody bats once the side is all out" {
   expect replay_lines(["? ? W ?", "? ? W ?", "? ? W ?", "# tea"]).innings.score() == "0/3"
   expect replay_lines(["? ? W ?", "? ? W ?", "? ? W ?", "? Ben! 1 ?"]) fails Problem {

@@ -25,6 +25,11 @@ fn parse_place(typed: Str) -> Place {
 }
 
 pub fn Correction.apply(self, edit scorebook: Book) -> Corrected {
+  claim if succeeds {
+    result.index < scorebook.lines.size
+      and is_at(@place, result.index, scorebook.lines[result.index])
+  }
+
   index = find(scorebook.lines, @place)
   :delivery(delivery) = edit scorebook.lines[index].entry else panic("find returns a delivery")
   before = delivery.result.marked()
@@ -42,8 +47,12 @@ pub fn Correction.apply(self, edit scorebook: Book) -> Corrected {
 
 // Refuses to guess when several deliveries share a number, as a wide and the ball after it do.
 fn find(lines: [Line], place: Place) -> Size {
+  claim if succeeds { result < lines.size and is_at(place, result, lines[result]) }
+
   var found = List<Size>()
   for index, line in lines {
+    invariant every at in found { at < index and is_at(place, at, lines[at]) }
+
     if is_at(place, index, line) { found.push(index) }
   }
 

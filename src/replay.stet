@@ -16,6 +16,9 @@ pub fn replay(original: Book) -> Replay {
     every at in 0..original.lines.size { is_preserved(original.lines[at], result.book.lines[at]) }
   }
 
+  // No run is lost or made up, whatever the scorer saw.
+  claim if succeeds { result.innings.total == original.lines.sum(runs_scored) }
+
   var innings = Innings(original.order), lines = List<Line>()
   var differences = List<List<Difference>>()
   for index, typed in original.lines {
@@ -50,6 +53,12 @@ fn replay_delivery(edit innings: Innings, edit delivery: Delivery) -> List<Diffe
   claim innings.runs_of(delivery.batter.text)
     == (old innings).runs_of(delivery.batter.text) + delivery.outcome.off_bat
   claim delivery.score.is_certain or delivery.score.text == innings.score()
+
+  // A contradiction is reported just when something certain isn't what the replay has.
+  claim result.any(difference => difference.is_certain)
+    == (contradicts(delivery.ball, (old innings).next_ball())
+      or contradicts(delivery.batter, (old innings).striker)
+      or contradicts(delivery.score, innings.score()))
 
   var differences = List<Difference>()
   reconcile(edit delivery.ball, "ball", innings.next_ball(), edit differences)
@@ -102,6 +111,13 @@ pub spec fn is_preserved(before: Line, after: Line) -> Bool {
   }
 }
 
-spec fn keeps_certain(before: Cell, after: Cell) -> Bool {
+pub spec fn keeps_certain(before: Cell, after: Cell) -> Bool {
   if before.is_certain { after == before } else { not after.is_certain }
+}
+
+spec fn contradicts(cell: Cell, replayed: Str) -> Bool { cell.is_certain and cell.text != replayed }
+
+spec fn runs_scored(line: Line) -> Int {
+  :delivery(Delivery { outcome, .. }) = line.entry else return 0
+  outcome.off_bat + outcome.byes + outcome.penalty + if outcome.call == :legal { 0 } else { 1 }
 }

@@ -1,12 +1,44 @@
 // All that one run does to a book: the correction, if there is one, and then the replay.
-import ./book { Book }
+import ./book { Book, Line }
 import ./correction { Corrected, Correction }
-import ./replay { Replay }
+import ./replay { Replay, is_preserved, keeps_certain }
 
 pub data Revision { corrected: Corrected?, replayed: Replay }
 
 pub fn Revision.new(original: Book, correction: Correction?) -> Revision {
+  claim if succeeds { result.replayed.book.lines.size == original.lines.size }
+  claim if succeeds { (result.corrected is none) == (correction is none) }
+
+  // One result is corrected, and all else that's the scorer's own stays on its line.
+  claim if succeeds {
+    every at in 0..original.lines.size {
+      before = original.lines[at]
+      after = result.replayed.book.lines[at]
+      if correction is some(given)
+          and result.corrected is some(corrected)
+          and corrected.index == at {
+        is_corrected(before, after, given)
+      } else {
+        is_preserved(before, after)
+      }
+    }
+  }
+
   var scorebook = original
   corrected = if correction is some(given) { some(given.apply(edit scorebook)) } else { none }
   Revision { corrected, replayed: replay.replay(scorebook) }
+}
+
+// Whether `after` has the correction's result in place of one that wasn't certain, and still has
+// the comment and all that was certain in `before`.
+spec fn is_corrected(before: Line, after: Line, correction: Correction) -> Bool {
+  after.comment == before.comment
+    and before.entry is :delivery(was)
+    and after.entry is :delivery(now)
+    and not was.result.is_certain
+    and now.result.text == correction.result.text
+    and now.outcome == correction.outcome
+    and keeps_certain(was.ball, now.ball)
+    and keeps_certain(was.batter, now.batter)
+    and keeps_certain(was.score, now.score)
 }

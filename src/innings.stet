@@ -4,7 +4,11 @@ import ./outcome { Departure, Outcome }
 const balls_per_over = 6
 
 // The batters' names, with the one who faces the first ball first.
-pub type BattingOrder = List<Text> where it.size >= 2
+pub type BattingOrder = List<Text>
+  where it.size >= 2,
+    every i in 0..it.size {
+      every j in 0..i { it[i] != it[j] }
+    }
 
 pub type Innings {
   pub readonly striker: Text,
@@ -18,6 +22,13 @@ pub type Innings {
   pub readonly is_all_out: Bool,
 }
   claim @total == @runs.values().sum() + @extras
+
+  // Nobody is in two places at once.
+  claim @striker != @non_striker
+  claim every i in 0..@waiting.size { @waiting[i] != @striker and @waiting[i] != @non_striker }
+  claim every i in 0..@waiting.size {
+    every j in 0..i { @waiting[i] != @waiting[j] }
+  }
 
 pub fn Innings.new(order: BattingOrder) -> Innings {
   claim result.striker == order[0] and result.non_striker == order[1]
@@ -79,16 +90,16 @@ pub fn Innings.play(edit self, outcome: Outcome) {
   claim @legal_balls == old @legal_balls + if outcome.call == :legal { 1 } else { 0 }
 
   // Odd runs, a crossing and the end of an over each swap the batters once.
-  claim if outcome.departure is none {
+  claim {
     swaps = outcome.off_bat
       + outcome.byes
       + (if outcome.crossed { 1 } else { 0 })
       + (if outcome.call == :legal and (old @legal_balls) % 6 == 5 { 1 } else { 0 })
-    if swaps % 2 == 1 {
-      @striker == old @non_striker and @non_striker == old @striker
-    } else {
-      @striker == old @striker and @non_striker == old @non_striker
-    }
+    faced = if swaps % 2 == 0 { @striker } else { @non_striker }
+    partner = if swaps % 2 == 0 { @non_striker } else { @striker }
+    (outcome.departure is some(:striker_out | :striker_retires) or faced == old @striker)
+      and (outcome.departure is some(:non_striker_out | :non_striker_retires)
+        or partner == old @non_striker)
   }
 
   @add_runs(outcome)

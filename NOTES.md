@@ -18,3 +18,24 @@
 5. Every comment stays with its delivery, word for word.
 6. No result changes but the one that I corrected.
 7. My file is either corrected in full or left as it was.
+
+## Other rules
+- Every run replays from the first ball, so a derived name or figure that was already wrong is
+  rewritten too, even above the correction. Each rewrite is reported with its old value.
+- A contradiction is reported on every run, until the results account for it or its mark is removed.
+- A certain ball's number is kept and reported like a certain score. It doesn't move the end of the
+  over, which always has six legal balls.
+- A batter who was seen trades places with the replay's striker, even if the replay had that batter
+  out or still waiting. The count of wickets doesn't change.
+- A new batter takes the place of the one who left, so faces the next ball after a plain `W`, unless
+  the over has ended.
+- A batter who retires goes to the end of the batting order, and bats on if nobody is waiting.
+- The side is all out when a wicket falls with nobody waiting. A delivery after that is refused, even
+  if a correction caused it.
+- A line that can't be read stops the run, with its number, and nothing is saved.
+- Names have to match the batting order exactly. They may have spaces, but no `,`, `#` or `!`, and
+  can't be `?`, `extras` or `total`. Results may be in either case.
+- `2nb` is refused, since scorers use it for different things. Write `nb+1`, `nb+2` or `nb+1b`.
+- A count in a result is at most 4,294,967,295, and a score or a ball's number has no leading zeros.
+- Indents, tabs and line endings are kept. Spaces after a rewritten cell grow or shrink to keep the
+  next column in place.

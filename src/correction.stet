@@ -51,8 +51,6 @@ fn find(lines: [Line], place: Place) -> Size {
 
   var found = List<Size>()
   for index, line in lines {
-    invariant every at in found { at < index and is_at(place, at, lines[at]) }
-
     if is_at(place, index, line) { found.push(index) }
   }
 

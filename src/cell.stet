@@ -7,7 +7,7 @@ const certain_mark = "!"
 pub type Cell {
   pub readonly text: Text,
   pub readonly is_certain: Bool,
-  gap: Text,  // The white space that follows it.
+  pub readonly gap: Text,  // The white space that follows it.
 }
 
 // Reads a cell and the white space after it.
@@ -31,6 +31,7 @@ pub fn Cell.typed(self) -> Text { @marked() + @gap }
 pub fn Cell.rewrite(edit self, text: Str, is_certain: Bool = false) {
   proved require not @is_certain
   claim @text == text and @is_certain == is_certain
+  claim keeps_gap(old self, self)
 
   width = unicode.display_width(@marked()) + @gap.size
   @text = text
@@ -40,6 +41,16 @@ pub fn Cell.rewrite(edit self, text: Str, is_certain: Bool = false) {
   if not @gap.is_empty() and @gap.bytes.all(byte => byte == ' ') {
     @gap = " ".repeat(max(width - unicode.display_width(@marked()), 1))
   }
+}
+
+// Whether the white space after a cell is as it was, or else is a run of spaces that's changed
+// only in length. So a tab stays, and two columns never run together.
+pub spec fn keeps_gap(before: Cell, after: Cell) -> Bool {
+  after.gap == before.gap or (is_spaces(before.gap) and is_spaces(after.gap))
+}
+
+spec fn is_spaces(gap: [u8]) -> Bool {
+  gap.size > 0 and every byte in gap { byte == ' ' }
 }
 
 test "a rewritten cell keeps its width where it can" {

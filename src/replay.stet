@@ -1,6 +1,6 @@
 // Replays a book's results from the first ball, and brings its derived names and figures into line.
 import ./book { Book, Delivery, Line, Problem, Tally }
-import ./cell { Cell }
+import ./cell { Cell, keeps_gap }
 import ./innings { Innings }
 
 // A cell that the replay disagreed with. If it's certain, it's a contradiction and was kept.
@@ -11,6 +11,7 @@ pub data Difference { column: Text, typed: Text, replayed: Text, is_certain: Boo
 pub data Replay { book: Book, differences: List<List<Difference>>, innings: Innings }
 
 pub fn replay(original: Book) -> Replay {
+  claim if succeeds { result.book.order == original.order }
   claim if succeeds { result.book.lines.size == original.lines.size }
   claim if succeeds {
     every at in 0..original.lines.size { is_preserved(original.lines[at], result.book.lines[at]) }
@@ -23,19 +24,23 @@ pub fn replay(original: Book) -> Replay {
   var differences = List<List<Difference>>()
   for index, typed in original.lines {
     var line = typed
-    differences.push(match edit line.entry {
-      :verbatim(_) => []
-      :delivery(delivery) => {
-        if innings.is_all_out { fail after_all_out(index + 1) }
-        replay_delivery(edit innings, edit delivery)
-      }
-      :tally(tally) => replay_tally(innings, edit tally)
-    })
-
+    if innings.is_all_out and line.entry is :delivery(_) { fail after_all_out(index + 1) }
+    differences.push(replay_line(edit innings, edit line))
     lines.push(line)
   }
 
   Replay { book: Book { order: original.order, lines }, differences, innings }
+}
+
+fn replay_line(edit innings: Innings, edit line: Line) -> List<Difference> {
+  require not (innings.is_all_out and line.entry is :delivery(_))
+  claim is_preserved(old line, line)
+
+  match edit line.entry {
+    :verbatim(_) => []
+    :delivery(delivery) => replay_delivery(edit innings, edit delivery)
+    :tally(tally) => replay_tally(innings, edit tally)
+  }
 }
 
 fn replay_delivery(edit innings: Innings, edit delivery: Delivery) -> List<Difference> {
@@ -83,7 +88,7 @@ fn replay_tally(innings: Innings, edit tally: Tally) -> List<Difference> {
 
 fn reconcile(edit cell: Cell, column: Str, replayed: Str, edit differences: List<Difference>) {
   claim if (old cell).is_certain { cell == old cell } else { cell.text == replayed }
-  claim cell.is_certain == (old cell).is_certain
+  claim keeps_certain(old cell, cell)
 
   if cell.text == replayed { return }
   differences.push(Difference { column, typed: cell.text, replayed, is_certain: cell.is_certain })
@@ -94,10 +99,10 @@ fn after_all_out(line_number: Int) -> Problem {
   Problem { line_number, message: "a delivery after the last batter in the batting order is out" }
 }
 
-// Whether `after` still has all that was the scorer's own in `before`: its comment, its result and
-// whatever she marked as certain.
+// Whether `after` still has all that was the scorer's own in `before`: its layout, its comment, its
+// result and whatever she marked as certain.
 pub spec fn is_preserved(before: Line, after: Line) -> Bool {
-  after.comment == before.comment and match before.entry {
+  after.indent == before.indent and after.comment == before.comment and match before.entry {
     :verbatim(_) => after.entry == before.entry
     :delivery(was) => after.entry is :delivery(now)
       and now.result == was.result
@@ -107,12 +112,17 @@ pub spec fn is_preserved(before: Line, after: Line) -> Bool {
       and keeps_certain(was.score, now.score)
     :tally(was) => after.entry is :tally(now)
       and now.label == was.label
+      and now.subject == was.subject
       and keeps_certain(was.figure, now.figure)
   }
 }
 
 pub spec fn keeps_certain(before: Cell, after: Cell) -> Bool {
-  if before.is_certain { after == before } else { not after.is_certain }
+  if before.is_certain {
+    after == before
+  } else {
+    not after.is_certain and keeps_gap(before, after)
+  }
 }
 
 spec fn contradicts(cell: Cell, replayed: Str) -> Bool { cell.is_certain and cell.text != replayed }

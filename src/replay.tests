@@ -31,6 +31,13 @@ test "derived cells are rewritten around the comments" {
   expect replayed.contradictions() == []
 }
 
+test "indents, tabs and line endings are kept" {
+  typed = "\u{feff} batters: Asha, Ben\r\n\t?\t? \t1\t?\r\n  # tea\n  ?  ?  4 ? \r\n \t= total\t?"
+  expect replay(books.parse(typed)).book.typed()
+    == "\u{feff} batters: Asha, Ben\r\n\t0.1\tAsha \t1\t1/0\r\n  # tea\n  0.2 Ben 4 5/0 \r\n"
+      + " \t= total\t5/0"
+}
+
 test "the replay takes its batter from an observation" {
   replayed = replay_lines(["0.1 Asha 1 ?", "0.2 Asha! 4 ?", "0.3 ? 1 ?", "0.4 Ben! 2 ?"])
   expect replayed.lines()

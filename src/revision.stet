@@ -1,11 +1,13 @@
 // All that one run does to a book: the correction, if there is one, and then the replay.
 import ./book { Book, Line }
+import ./cell { keeps_gap }
 import ./correction { Corrected, Correction }
 import ./replay { Replay, is_preserved, keeps_certain }
 
 pub data Revision { corrected: Corrected?, replayed: Replay }
 
 pub fn Revision.new(original: Book, correction: Correction?) -> Revision {
+  claim if succeeds { result.replayed.book.order == original.order }
   claim if succeeds { result.replayed.book.lines.size == original.lines.size }
   claim if succeeds { (result.corrected is none) == (correction is none) }
 
@@ -30,13 +32,16 @@ pub fn Revision.new(original: Book, correction: Correction?) -> Revision {
 }
 
 // Whether `after` has the correction's result in place of one that wasn't certain, and still has
-// the comment and all that was certain in `before`.
+// the layout, the comment and all that was certain in `before`.
 spec fn is_corrected(before: Line, after: Line, correction: Correction) -> Bool {
-  after.comment == before.comment
+  after.indent == before.indent
+    and after.comment == before.comment
     and before.entry is :delivery(was)
     and after.entry is :delivery(now)
     and not was.result.is_certain
     and now.result.text == correction.result.text
+    and now.result.is_certain == correction.result.is_certain
+    and keeps_gap(was.result, now.result)
     and now.outcome == correction.outcome
     and keeps_certain(was.ball, now.ball)
     and keeps_certain(was.batter, now.batter)

@@ -65,6 +65,20 @@ test "a book that agrees with its replay gets just its totals" with scenarios {
   })
 }
 
+test "a contradicted total is kept and reported, with exit code 1" with scenarios {
+  typed = "batters: A, B\n0.1 A 4 4/0\n= total 8/1!\n"
+  report = """
+    Contradictions:
+      line 3: you saw total 8/1, but the replay has 4/0
+    A 4 + B 0 + extras 0 = 4/0
+
+    """
+  with_book(typed, () => {
+    expect run_command("replay book") == CommandResult { exit_code: 1, stdout: report }
+    expect read_file("book") == typed
+  })
+}
+
 test "a two was really a single" with scenarios {
   report = """
     Corrected line 2: 2 -> 1

@@ -31,96 +31,191 @@ table Ball | typed: Str | bat: Int | extras: Int | ran: Int | counts: Bool | lea
 
 type Player = Int where 0 <= it < 6
 
-// A delivery, and what the scorer is certain of about it.
-data Bowled { ball: Ball, seen_batter: Player?, seen_score: u8? }
+// What the scorer marked as certain in a cell. `agreed` is whatever the laws gave there before the
+// correction, and `seen` is a figure of her own, in the numbering that the model uses for that
+// cell.
+type Mark = unmarked | agreed | seen(u16)
 
-data Modeled { text: Text, contradicted_lines: List<Int> }
+data Bowled {
+  ball: Ball,
+  number: Mark = :unmarked,
+  batter: Mark = :unmarked,
+  score: Mark = :unmarked,
+}
 
-// Returns none if there's a delivery after the side is all out.
-fn model(deliveries: [Bowled]) -> Modeled? {
+type Counted = player(Player) | extras | total
+type Event = bowled(Bowled) | counted(Counted, Mark) | remark
+
+table Layout | indent: Str | ending: Str {
+  flush      | ""          | "\n"
+  spaced     | "  "        | "\r\n"
+  tabbed     | "\t"        | " \n"
+}
+
+data Row { event: Event, layout: Layout = :flush }
+
+// What the laws give for a cell, and what the scorer is certain that it was.
+data Figure { column: Text, scored: Text, seen: Text? }
+
+fn Figure.new(column: Str, scored: Int, edit mark: Mark, spell: fn(Int) -> Text) -> Figure {
+  if mark is :agreed { mark = :seen(u16(scored)) }
+  seen: Text? = if mark is :seen(number) { spell(number) } else { none }
+  Figure { column, scored: spell(scored), seen }
+}
+
+fn Figure.typed(self) -> Text {
+  if @seen is some(seen) { seen + "!" } else { @scored }
+}
+
+// The model numbers a score as ten times its runs, plus its wickets.
+fn spell_score(number: Int) -> Text { "{number / 10}/{number % 10}" }
+
+// `figures` has a list for each row.
+data Modeled { text: Text, figures: List<List<Figure>>, totals: Text }
+
+// Returns none if there's a delivery after the side is all out. Each mark that's `agreed` becomes
+// the figure that it agrees with.
+fn model(edit rows: List<Row>) -> Modeled? {
   // The batters at the two ends, then those to come, in order.
   var places: List<Int> = [0, 1, 2, 3, 4, 5]
   var runs = [0; 6], extras = 0, wickets = 0, balls = 0
-  var text = "batters: {team.join(", ")}\n", contradicted_lines = List<Int>()
-  for index, delivery in deliveries {
-    if wickets == 5 { return none }
-    ball = delivery.ball
-    end = (balls / 6) % 2
-    if delivery.seen_batter is some(seen) and seen != places[end] {
-      contradicted_lines.push(index + 2)
-      if places.find(seen) is some(place) { places.swap(place, end) } else { places[end] = seen }
+  var text = "batters: {team.join(", ")}\n", figures = List<List<Figure>>()
+  for index, edit row in rows {
+    text.add(row.layout.indent)
+    match edit row.event {
+      :remark => figures.push([])
+      :bowled(delivery) => {
+        if wickets == 5 { return none }
+        ball = delivery.ball
+        end = (balls / 6) % 2
+        number = Figure("ball", balls, edit delivery.number, n => "{n / 6}.{n % 6 + 1}")
+        name = Figure("batter", places[end], edit delivery.batter, n => team[n % 6])
+        if delivery.batter is :seen(n) {
+          seen = Int(n) % 6
+          if places.find(seen) is some(at) { places.swap(at, end) } else { places[end] = seen }
+        }
+
+        runs[places[end]] += ball.bat
+        extras += ball.extras
+        if ball.leaves is some(which) {
+          if ball.is_out { wickets += 1 } else { places.push(places[(end + which) % 2]) }
+          if wickets < 5 { places[(end + which) % 2] = places.remove(2) }
+        }
+
+        for _ in 0..ball.ran { places.swap(0, 1) }
+        if ball.counts { balls += 1 }
+
+        total = (runs.sum() + extras) * 10 + wickets
+        score = Figure("score", total, edit delivery.score, spell_score)
+        text.add("{number.typed()}\t{name.typed()}\t{ball.typed}\t{score.typed()}\t")
+        figures.push([number, name, score])
+      }
+      :counted(counted, mark) => {
+        total = (runs.sum() + extras) * 10 + wickets
+        (label, figure) = match counted {
+          :player(at) => (team[at], Figure("{team[at]}'s runs", runs[at], edit mark, n => "{n}"))
+          :extras => ("extras", Figure("extras", extras, edit mark, n => "{n}"))
+          :total => ("total", Figure("total", total, edit mark, spell_score))
+        }
+
+        text.add("= {label} {figure.typed()}\t")
+        figures.push([figure])
+      }
     }
 
-    batter = places[end]
-    runs[batter] += ball.bat
-    extras += ball.extras
-    if ball.leaves is some(which) {
-      if ball.is_out { wickets += 1 } else { places.push(places[(end + which) % 2]) }
-      if wickets < 5 { places[(end + which) % 2] = places.remove(2) }
-    }
-
-    for _ in 0..ball.ran { places.swap(0, 1) }
-
-    var score = "{runs.sum() + extras}/{wickets}"
-    if delivery.seen_score is some(seen) {
-      if score != "{seen}/0" { contradicted_lines.push(index + 2) }
-      score = "{seen}/0!"
-    }
-
-    name = team[batter] + if delivery.seen_batter is none { "" } else { "!" }
-    text.add("{balls / 6}.{balls % 6 + 1}\t{name}\t{ball.typed}\t{score}\t# remark {index}\n")
-    if ball.counts { balls += 1 }
+    text.add("# remark {index}{row.layout.ending}")
   }
 
-  for player, name in team { text.add("= {name} {runs[player]}\n") }
-  text.add("= extras {extras}\n= total {runs.sum() + extras}/{wickets}\n")
-  Modeled { text, contradicted_lines }
+  var totals = ""
+  for player, name in team { totals.add("{name} {runs[player]} + ") }
+  totals.add("extras {extras} = {runs.sum() + extras}/{wickets}\n")
+  Modeled { text, figures, totals }
 }
 
-fn check_correction(deliveries: [Bowled], index: Int, ball: Ball) {
-  before = model(deliveries) else return
-  var corrected = copy deliveries
-  corrected[index].ball = ball
+// The report's lists of what was rewritten and of what's contradicted, with their headings.
+fn model_report(before: Modeled, after: Modeled) -> (Text, Text) {
+  var rewrites = "", contradictions = ""
+  for index, on_row in after.figures {
+    var changes = List<Text>()
+    for at, Figure { column, scored, seen } in on_row {
+      was = before.figures[index][at].scored
+      if seen is none and was != scored { changes.push("{column} {was} -> {scored}") }
+      if seen is some(saw) and saw != scored {
+        contradictions.add(
+          "  line {index + 2}: you saw {column} {saw}, but the replay has {scored}\n"
+        )
+      }
+    }
+
+    if changes.size > 0 { rewrites.add("  line {index + 2}: {changes.join(", ")}\n") }
+  }
+
+  if rewrites != "" { rewrites = "Rewritten:\n" + rewrites }
+  if contradictions != "" { contradictions = "Contradictions:\n" + contradictions }
+  (rewrites, contradictions)
+}
+
+// Every book ends with these lines.
+fn closing_totals() -> List<Row> {
+  subjects = List.filled_by(6, at => Counted.player(at)) + [Counted.extras, :total]
+  subjects.map(counted => Row { event: :counted(counted, :unmarked) })
+}
+
+fn check_correction(given: [Row], index: Int, ball: Ball) {
+  var rows = given + closing_totals()
+  before = model(edit rows) else return
+  :bowled(delivery) = edit rows[index].event else panic("the row to correct is a delivery")
+  heading = "Corrected line {index + 2}: {delivery.ball.typed} -> {ball.typed}\n"
+  delivery.ball = ball
 
   original = books.parse(before.text)
   correction = Correction("line:{index + 2}", ball.typed)
-  after = model(corrected) else {
+  after = model(edit rows) else {
     expect Revision(original, correction) fails books.Problem { .. }
     return
   }
 
-  replayed = Revision(original, correction).replayed
-  expect replayed.book.typed() == after.text
-
-  var contradicted_lines = List<Int>()
-  for at, on_line in replayed.differences {
-    for difference in on_line {
-      if difference.is_certain { contradicted_lines.push(at + 1) }
-    }
-  }
-
-  expect contradicted_lines == after.contradicted_lines
-  expect report.has_contradictions(replayed) == not contradicted_lines.is_empty()
+  revised = Revision(original, correction)
+  (rewrites, contradictions) = model_report(before, after)
+  expect revised.replayed.book.typed() == after.text
+  expect report.describe(revised) == heading + rewrites + contradictions + after.totals
+  expect report.has_contradictions(revised.replayed) == (contradictions != "")
 }
 
 test "a corrected book is the one that the model would have scored" (
-  before: List<Bowled>,
+  before: List<Row>,
   mistaken: Bowled,
-  after: List<Bowled>,
+  layout: Layout,
+  after: List<Row>,
   ball: Ball,
 ) {
-  check_correction(before + [mistaken] + after, before.size, ball)
+  check_correction(before + [Row { event: :bowled(mistaken), layout }] + after, before.size, ball)
 }
 
 // Generated lists are short and full of observations, which would hide a wrong striker.
 test "so is a long innings with few observations" (seed: u64, ball: Ball) {
-  var rng = random.new(seed), deliveries = List<Bowled>()
-  while deliveries.size < 60 and deliveries.count(each => each.ball.is_out) < 5 {
+  var rng = random.new(seed), rows = List<Row>(), wickets = 0
+  while rows.size < 60 and wickets < 5 {
     var next = Ball.all[rng.below(Ball.all.size)]
     if next.is_out { next = Ball.all[rng.below(Ball.all.size)] }
-    seen_batter: Player? = if rng.below(15) == 0 { rng.below(6) } else { none }
-    deliveries.push(Bowled { ball: next, seen_batter, seen_score: none })
+    if next.is_out { wickets += 1 }
+    batter: Mark = if rng.below(15) == 0 { :seen(u16(rng.below(6))) } else { :unmarked }
+    rows.push(Row { event: :bowled(Bowled { ball: next, batter }) })
   }
 
-  check_correction(deliveries, rng.below(deliveries.size), ball)
+  check_correction(rows, rng.below(rows.size), ball)
+}
+
+// Between them, the two corrections change the next ball's number, its batter and its score.
+test "so is each mix of marks on one delivery" {
+  marks = [Mark.unmarked, :agreed, :seen(1)]
+  marked = Bowled { ball: :four, number: each(marks), batter: each(marks), score: each(marks) }
+  rows = [Row { event: :bowled(Bowled { ball: :two }) }, Row { event: :bowled(marked) }]
+  check_correction(rows, 0, each(Ball.two_wides, :single))
+}
+
+test "so is each kind of total, as the only thing that's marked" {
+  counted = Event.counted(each(:player(0), :extras, :total), each(:agreed, :seen(10)))
+  rows = [Row { event: :bowled(Bowled { ball: :two }) }, Row { event: counted }]
+  check_correction(rows, 0, :bye)
 }

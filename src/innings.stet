@@ -1,4 +1,5 @@
 // The state of an innings between two deliveries, and the laws that move it on.
+import ./laws { Positions }
 import ./outcome { Departure, Outcome }
 
 const balls_per_over = 6
@@ -32,6 +33,7 @@ pub type Innings {
 
 pub fn Innings.new(order: BattingOrder) -> Innings {
   claim result.striker == order[0] and result.non_striker == order[1]
+  claim result.waiting == order[2..] and result.wickets == 0 and not result.is_all_out
   claim result.total == 0 and result.legal_balls == 0
 
   Innings {
@@ -47,14 +49,24 @@ pub fn Innings.new(order: BattingOrder) -> Innings {
   }
 }
 
+pub spec fn Innings.positions(self) -> Positions {
+  Positions { striker: @striker, non_striker: @non_striker, waiting: @waiting }
+}
+
 pub fn Innings.runs_of(self, batter: Str) -> Int { @runs.get(batter) else 0 }
 
 // The score as it's written, such as 47/2.
-pub fn Innings.score(self) -> Text { "{@total}/{@wickets}" }
+pub fn Innings.score(self) -> Text {
+  claim result == laws.spell_score(@total, @wickets)
+
+  "{@total}/{@wickets}"
+}
 
 // The number of the next delivery, from 0.1 to 0.6 in the first over. A wide or a no-ball has the
 // same number as the delivery after it.
 pub fn Innings.next_ball(self) -> Text {
+  claim result == laws.spell_ball(@legal_balls)
+
   "{@legal_balls / balls_per_over}.{@legal_balls % balls_per_over + 1}"
 }
 
@@ -64,6 +76,8 @@ pub fn Innings.give_strike(edit self, batter: Str) {
   claim @striker == batter
   claim if batter == old @non_striker { @non_striker == old @striker }
   claim @runs == old @runs and @extras == old @extras and @legal_balls == old @legal_balls
+  claim @wickets == old @wickets and @is_all_out == old @is_all_out
+  claim @positions() == (old self).positions().facing(batter)
 
   if batter == @non_striker {
     @non_striker = @striker
@@ -88,6 +102,10 @@ pub fn Innings.play(edit self, outcome: Outcome) {
     == old @extras + outcome.byes + outcome.penalty + if outcome.call == :legal { 0 } else { 1 }
 
   claim @legal_balls == old @legal_balls + if outcome.call == :legal { 1 } else { 0 }
+
+  claim @wickets == old @wickets + if laws.is_wicket(outcome) { 1 } else { 0 }
+  claim @is_all_out == (laws.is_wicket(outcome) and (old @waiting).is_empty())
+  claim @positions() == (old self).positions().after_ball(outcome, old @legal_balls)
 
   // Odd runs, a crossing and the end of an over each swap the batters once.
   claim {

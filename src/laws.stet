@@ -1,9 +1,95 @@
 // The rules of scoring, for claims to use. None of this is built. It calls none of the code that it
 // judges, so that one slip can't change both.
+import ./book { Delivery, Line }
+import ./cell { Cell }
+import ./innings { BattingOrder }
 import ./outcome { Outcome }
+
+// What the rules give for a cell, and what the report calls that cell.
+pub spec data Figure { column: [u8], text: [u8] }
+
+// The cells that the replay derives unless they're certain, from left to right.
+pub spec fn cells(line: Line) -> [Cell] {
+  match line.entry {
+    :verbatim(_) => []
+    :delivery(delivery) => [delivery.ball, delivery.batter, delivery.score]
+    :tally(tally) => [tally.figure]
+  }
+}
+
+// A figure for each of `cells(line)`, given all the lines above it.
+pub spec fn figures(order: BattingOrder, above: [Line], line: Line) -> [Figure] {
+  match line.entry {
+    :verbatim(_) => []
+    :delivery(_) => [
+      Figure { column: "ball", text: spell_ball(above.count(is_legal_ball)) },
+      Figure { column: "batter", text: positions_after(order, above).striker },
+      Figure { column: "score", text: score(above + [line]) },
+    ]
+    :tally(tally) => [
+      match tally.subject {
+        :batter(name) => Figure {
+          column: name + "'s runs",
+          text: signed_decimal(runs_of(above, name)),
+        }
+        :extras => Figure { column: "extras", text: signed_decimal(above.sum(extras_on)) }
+        :team => Figure { column: "total", text: score(above) }
+      },
+    ]
+  }
+}
+
+pub spec fn score(lines: [Line]) -> [u8] {
+  spell_score(lines.sum(runs_scored), lines.count(takes_wicket))
+}
+
+// The runs off the bat on the deliveries that have this batter's name.
+pub spec fn runs_of(lines: [Line], batter: [u8]) -> Int { lines.sum(line => credit(line, batter)) }
+
+pub spec fn credit(line: Line, batter: [u8]) -> Int {
+  :delivery(delivery) = line.entry else return 0
+  if delivery.batter.text == batter { delivery.outcome.off_bat } else { 0 }
+}
+
+pub spec fn runs_scored(line: Line) -> Int {
+  :delivery(delivery) = line.entry else return 0
+  delivery.outcome.off_bat + extras_on(line)
+}
+
+pub spec fn extras_on(line: Line) -> Int {
+  :delivery(Delivery { outcome, .. }) = line.entry else return 0
+  outcome.byes + outcome.penalty + if outcome.call == :legal { 0 } else { 1 }
+}
+
+pub spec fn is_legal_ball(line: Line) -> Bool {
+  line.entry is :delivery(delivery) and delivery.outcome.call == :legal
+}
+
+pub spec fn takes_wicket(line: Line) -> Bool {
+  line.entry is :delivery(delivery) and is_wicket(delivery.outcome)
+}
 
 // Where the batters are. The first of `waiting` is next in.
 pub spec data Positions { striker: [u8], non_striker: [u8], waiting: [[u8]] }
+
+// Only the results and the batters who were seen have a say in this.
+pub spec fn positions_after(order: BattingOrder, lines: [Line]) -> Positions {
+  last = lines.last()
+    else return Positions { striker: order[0], non_striker: order[1], waiting: order[2..] }
+  above = lines[..lines.size - 1]
+  before = positions_after(order, above)
+  :delivery(delivery) = last.entry else return before
+  before.after_delivery(delivery, above.count(is_legal_ball))
+}
+
+pub spec fn Positions.after_delivery(
+  self,
+  delivery: Delivery,
+  legal_balls_before: Int,
+) -> Positions {
+  ready = if delivery.batter.is_certain { @facing(delivery.batter.text) } else { self }
+  ready.after_ball(delivery.outcome, legal_balls_before)
+}
 
 // The batter who was seen trades places with the striker.
 pub spec fn Positions.facing(self, seen: [u8]) -> Positions {

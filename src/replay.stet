@@ -2,6 +2,7 @@
 import ./book { Book, Delivery, Line, Problem, Tally }
 import ./cell { Cell, keeps_gap }
 import ./innings { Innings }
+import ./laws { Figure, cells, figures, runs_scored }
 
 // A cell that the replay disagreed with. If it's certain, it's a contradiction and was kept.
 // Otherwise it was rewritten.
@@ -19,28 +20,46 @@ pub fn replay(original: Book) -> Replay {
 
   // No run is lost or made up, whatever the scorer saw.
   claim if succeeds { result.innings.total == original.lines.sum(runs_scored) }
+  claim if succeeds { result.follows_laws(original.lines) }
 
-  var innings = Innings(original.order), lines = List<Line>()
-  var differences = List<List<Difference>>()
-  for index, typed in original.lines {
-    var line = typed
-    if innings.is_all_out and line.entry is :delivery(_) { fail after_all_out(index + 1) }
-    differences.push(replay_line(edit innings, edit line))
-    lines.push(line)
+  var replayed = Replay {
+    book: Book { order: original.order, lines: [] },
+    differences: [],
+    innings: Innings(original.order),
   }
 
-  Replay { book: Book { order: original.order, lines }, differences, innings }
+  for index, line in original.lines {
+    invariant replayed.book.order == original.order
+    invariant replayed.follows_laws(original.lines[..index])
+    invariant every at in 0..index { is_preserved(original.lines[at], replayed.book.lines[at]) }
+    invariant replayed.innings.total == original.lines[..index].sum(runs_scored)
+
+    if replayed.innings.is_all_out and line.entry is :delivery(_) { fail after_all_out(index + 1) }
+    replayed.add_line(line)
+  }
+
+  replayed
 }
 
-fn replay_line(edit innings: Innings, edit line: Line) -> List<Difference> {
-  require not (innings.is_all_out and line.entry is :delivery(_))
-  claim is_preserved(old line, line)
+fn Replay.add_line(edit self, typed: Line) {
+  require not (@innings.is_all_out and typed.entry is :delivery(_))
+  proved require is_innings_of(@book, @innings)
+  claim is_innings_of(@book, @innings) and @book.order == old @book.order
+  claim @book.lines.last() is some(line)
+    and @differences.last() is some(differences)
+    and @book.lines == old @book.lines + [line]
+    and @differences == old @differences + [differences]
+    and is_preserved(typed, line)
+    and is_replayed(typed, line, figures(@book.order, old @book.lines, line), differences)
 
-  match edit line.entry {
+  var line = typed
+  @differences.push(match edit line.entry {
     :verbatim(_) => []
-    :delivery(delivery) => replay_delivery(edit innings, edit delivery)
-    :tally(tally) => replay_tally(innings, edit tally)
-  }
+    :delivery(delivery) => replay_delivery(edit @innings, edit delivery)
+    :tally(tally) => replay_tally(@innings, edit tally)
+  })
+
+  @book.lines.push(line)
 }
 
 fn replay_delivery(edit innings: Innings, edit delivery: Delivery) -> List<Difference> {
@@ -58,6 +77,9 @@ fn replay_delivery(edit innings: Innings, edit delivery: Delivery) -> List<Diffe
   claim innings.runs_of(delivery.batter.text)
     == (old innings).runs_of(delivery.batter.text) + delivery.outcome.off_bat
   claim delivery.score.is_certain or delivery.score.text == innings.score()
+
+  claim innings.positions()
+    == (old innings).positions().after_delivery(delivery, (old innings).legal_balls)
 
   // A contradiction is reported just when something certain isn't what the replay has.
   claim result.any(difference => difference.is_certain)
@@ -89,6 +111,8 @@ fn replay_tally(innings: Innings, edit tally: Tally) -> List<Difference> {
 fn reconcile(edit cell: Cell, column: Str, replayed: Str, edit differences: List<Difference>) {
   claim if (old cell).is_certain { cell == old cell } else { cell.text == replayed }
   claim keeps_certain(old cell, cell)
+  claim differences.map(finding)
+    == (old differences).map(finding) + findings(old cell, Figure { column, text: replayed })
 
   if cell.text == replayed { return }
   differences.push(Difference { column, typed: cell.text, replayed, is_certain: cell.is_certain })
@@ -97,6 +121,61 @@ fn reconcile(edit cell: Cell, column: Str, replayed: Str, edit differences: List
 
 fn after_all_out(line_number: Int) -> Problem {
   Problem { line_number, message: "a delivery after the last batter in the batting order is out" }
+}
+
+// Whether every line of the book is scored by the rules, and has a list of just those cells of
+// `typed` that said something else.
+pub spec fn Replay.follows_laws(self, typed: [Line]) -> Bool {
+  Book { order, lines } = @book
+  lines.size == typed.size
+    and @differences.size == typed.size
+    and is_innings_of(@book, @innings)
+    and every at, line in lines {
+      is_replayed(typed[at], line, figures(order, lines[..at], line), @differences[at])
+    }
+}
+
+// Whether the innings stands as it should after the book's last line.
+spec fn is_innings_of(scorebook: Book, innings: Innings) -> Bool {
+  Book { order, lines } = scorebook
+  innings.positions() == laws.positions_after(order, lines)
+    and innings.total == lines.sum(runs_scored)
+    and innings.extras == lines.sum(laws.extras_on)
+    and innings.wickets == lines.count(laws.takes_wicket)
+    and innings.legal_balls == lines.count(laws.is_legal_ball)
+    and every batter: Text { innings.runs_of(batter) == laws.runs_of(lines, batter) }
+}
+
+spec fn is_replayed(before: Line, after: Line, due: [Figure], differences: [Difference]) -> Bool {
+  listed = differences.map(finding)
+  match (cells(before), cells(after), due) {
+    ([], [], []) => listed == []
+    ([was], [now], [figure]) => is_scored(now, figure) and listed == findings(was, figure)
+    ([ball_was, batter_was, score_was], [ball, batter, score], [number, striker, total]) =>
+      is_scored(ball, number)
+        and is_scored(batter, striker)
+        and is_scored(score, total)
+        and listed
+          == findings(ball_was, number) + findings(batter_was, striker) + findings(score_was, total)
+    else => false
+  }
+}
+
+spec fn is_scored(cell: Cell, figure: Figure) -> Bool {
+  cell.is_certain or cell.text == figure.text
+}
+
+// A Difference, as a claim can build it.
+spec data Finding { figure: Figure, typed: [u8], is_certain: Bool }
+
+spec fn finding(difference: Difference) -> Finding {
+  Difference { column, typed, replayed, is_certain } = difference
+  Finding { figure: Figure { column, text: replayed }, typed, is_certain }
+}
+
+spec fn findings(cell: Cell, figure: Figure) -> [Finding] {
+  if cell.text == figure.text { return [] }
+  [Finding { figure, typed: cell.text, is_certain: cell.is_certain }]
 }
 
 // Whether `after` still has all that was the scorer's own in `before`: its layout, its comment, its
@@ -126,8 +205,3 @@ pub spec fn keeps_certain(before: Cell, after: Cell) -> Bool {
 }
 
 spec fn contradicts(cell: Cell, replayed: Str) -> Bool { cell.is_certain and cell.text != replayed }
-
-spec fn runs_scored(line: Line) -> Int {
-  :delivery(Delivery { outcome, .. }) = line.entry else return 0
-  outcome.off_bat + outcome.byes + outcome.penalty + if outcome.call == :legal { 0 } else { 1 }
-}

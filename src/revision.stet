@@ -26,6 +26,9 @@ pub fn Revision.new(original: Book, correction: Correction?) -> Revision {
     }
   }
 
+  // The whole book is scored by the rules, and each cell that disagreed with them is listed.
+  claim if succeeds { result.replayed.follows_laws(original.lines) }
+
   var scorebook = original
   corrected = if correction is some(given) { some(given.apply(edit scorebook)) } else { none }
   Revision { corrected, replayed: replay.replay(scorebook) }

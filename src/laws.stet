@@ -1,6 +1,6 @@
 // The rules of scoring, for claims to use. None of this is built. It calls none of the code that it
 // judges, so that one slip can't change both.
-import ./book { Delivery, Line }
+import ./book { Book, Delivery, Line }
 import ./cell { Cell }
 import ./innings { BattingOrder }
 import ./outcome { Outcome }
@@ -36,6 +36,18 @@ pub spec fn figures(order: BattingOrder, above: [Line], line: Line) -> [Figure] 
         :team => Figure { column: "total", text: score(above) }
       },
     ]
+  }
+}
+
+// Whether the book has something marked as certain that isn't what the rules give.
+pub spec fn is_contradicted(scorebook: Book) -> Bool {
+  Book { order, lines } = scorebook
+  any at, line in lines { contradicts(line, figures(order, lines[..at], line)) }
+}
+
+pub spec fn contradicts(line: Line, due: [Figure]) -> Bool {
+  any at, cell in cells(line) {
+    cell.is_certain and at < due.size and cell.text != due[at].text
   }
 }
 

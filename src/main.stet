@@ -4,6 +4,7 @@ import io
 import system
 import ./book { Problem }
 import ./correction { Correction }
+import ./laws
 import ./report
 import ./revision { Revision }
 
@@ -35,6 +36,21 @@ fn main() -> u8 {
 }
 
 fn run(file: cli.File, correction: Correction?, is_dry_run: Bool) -> u8 {
+  claim revise_file.calls.size == 1
+  claim if revise_file failed _ { result == 2 }
+
+  // A script can tell from the exit code alone whether the revised book has a contradiction.
+  claim every revise_file returned revised {
+    result
+      == if io.write_stdout failed _ {
+        3
+      } else if laws.is_contradicted(revised.replayed.book) {
+        1
+      } else {
+        0
+      }
+  }
+
   revised = revise_file(file.path(), correction, is_dry_run) catch e {
     return match e {
       io.Error(error) => report_error(exit_refused, "{error.unquoted()}")

@@ -9,7 +9,17 @@ import ./laws { Figure, cells, figures, runs_scored }
 pub data Difference { column: Text, typed: Text, replayed: Text, is_certain: Bool }
 
 // `differences` has a list for each of the book's lines.
-pub data Replay { book: Book, differences: List<List<Difference>>, innings: Innings }
+pub type Replay {
+  pub readonly book: Book,
+  pub readonly differences: List<List<Difference>>,
+  pub readonly innings: Innings,
+}
+  claim is_innings_of(@book, @innings)
+  claim @differences.size == @book.lines.size
+  claim every at, line in @book.lines {
+    @differences[at].any(difference => difference.is_certain)
+      == laws.contradicts(line, figures(@book.order, @book.lines[..at], line))
+  }
 
 pub fn replay(original: Book) -> Replay {
   claim if succeeds { result.book.order == original.order }
@@ -43,8 +53,7 @@ pub fn replay(original: Book) -> Replay {
 
 fn Replay.add_line(edit self, typed: Line) {
   require not (@innings.is_all_out and typed.entry is :delivery(_))
-  proved require is_innings_of(@book, @innings)
-  claim is_innings_of(@book, @innings) and @book.order == old @book.order
+  claim @book.order == old @book.order
   claim @book.lines.last() is some(line)
     and @differences.last() is some(differences)
     and @book.lines == old @book.lines + [line]
@@ -127,12 +136,9 @@ fn after_all_out(line_number: Int) -> Problem {
 // `typed` that said something else.
 pub spec fn Replay.follows_laws(self, typed: [Line]) -> Bool {
   Book { order, lines } = @book
-  lines.size == typed.size
-    and @differences.size == typed.size
-    and is_innings_of(@book, @innings)
-    and every at, line in lines {
-      is_replayed(typed[at], line, figures(order, lines[..at], line), @differences[at])
-    }
+  lines.size == typed.size and every at, line in lines {
+    is_replayed(typed[at], line, figures(order, lines[..at], line), @differences[at])
+  }
 }
 
 // Whether the innings stands as it should after the book's last line.

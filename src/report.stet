@@ -1,9 +1,12 @@
 // What the scorer is told about a replay.
 import ./correction { Corrected }
+import ./laws
 import ./replay { Difference, Replay }
 import ./revision { Revision }
 
 pub fn has_contradictions(replayed: Replay) -> Bool {
+  claim result == laws.is_contradicted(replayed.book)
+
   replayed.differences.any(on_line => on_line.any(difference => difference.is_certain))
 }
 

@@ -25,9 +25,9 @@ fn parse_place(typed: Str) -> Place {
 }
 
 pub fn Correction.apply(self, edit scorebook: Book) -> Corrected {
-  claim if succeeds {
-    result.index < scorebook.lines.size
-      and is_at(@place, result.index, scorebook.lines[result.index])
+  claim if succeeds { @applies_to(old scorebook.lines, result.index) }
+  claim every at in 0..(old scorebook.lines).size {
+    if @applies_to(old scorebook.lines, at) { succeeds }
   }
 
   index = find(scorebook.lines, @place)
@@ -47,10 +47,19 @@ pub fn Correction.apply(self, edit scorebook: Book) -> Corrected {
 
 // Refuses to guess when several deliveries share a number, as a wide and the ball after it do.
 fn find(lines: [Line], place: Place) -> Size {
-  claim if succeeds { result < lines.size and is_at(place, result, lines[result]) }
+  claim if succeeds { names_only(place, lines, result) }
+  claim every at in 0..lines.size {
+    if names_only(place, lines, at) { succeeds }
+  }
 
   var found = List<Size>()
   for index, line in lines {
+    invariant every at in 0..lines.size {
+      if names_only(place, lines, at) {
+        found == if at < index { [at] } else { [] }
+      }
+    }
+
     if is_at(place, index, line) { found.push(index) }
   }
 
@@ -72,5 +81,21 @@ fn is_at(place: Place, index: Size, line: Line) -> Bool {
   match place {
     :ball(ball) => delivery.ball.text == ball
     :line(number) => number == index + 1
+  }
+}
+
+// Whether the line at this index is the one delivery that's meant, and its result isn't certain.
+pub spec fn Correction.applies_to(self, lines: [Line], index: Int) -> Bool {
+  names_only(@place, lines, index)
+    and lines[index].entry is :delivery(delivery)
+    and not delivery.result.is_certain
+}
+
+spec fn names_only(place: Place, lines: [Line], index: Int) -> Bool {
+  0 <= index < lines.size and match place {
+    :line(number) => number == index + 1 and lines[index].entry is :delivery(_)
+    :ball(ball) => every at, line in lines {
+      (line.entry is :delivery(delivery) and delivery.ball.text == ball) == (at == index)
+    }
   }
 }

@@ -51,6 +51,21 @@ pub spec fn contradicts(line: Line, due: [Figure]) -> Bool {
   }
 }
 
+// Whether there's a delivery after all but one of the batters are out. `outcomes` has an item for
+// each line, as from `outcome_on`.
+pub spec fn goes_past_all_out(order: BattingOrder, outcomes: [Outcome?]) -> Bool {
+  any at, outcome in outcomes {
+    outcome is not none
+      and outcomes[..at].count(each => each is some(earlier) and is_wicket(earlier))
+        >= order.size - 1
+  }
+}
+
+pub spec fn outcome_on(line: Line) -> Outcome? {
+  :delivery(delivery) = line.entry else return none
+  delivery.outcome
+}
+
 pub spec fn score(lines: [Line]) -> [u8] {
   spell_score(lines.sum(runs_scored), lines.count(takes_wicket))
 }

@@ -22,6 +22,7 @@ pub type Replay {
   }
 
 pub fn replay(original: Book) -> Replay {
+  claim fails == laws.goes_past_all_out(original.order, original.lines.map(laws.outcome_on))
   claim if succeeds { result.book.order == original.order }
   claim if succeeds { result.book.lines.size == original.lines.size }
   claim if succeeds {
@@ -42,6 +43,13 @@ pub fn replay(original: Book) -> Replay {
     invariant replayed.book.order == original.order
     invariant replayed.follows_laws(original.lines[..index])
     invariant every at in 0..index { is_preserved(original.lines[at], replayed.book.lines[at]) }
+    invariant replayed.innings.wickets == original.lines[..index].count(laws.takes_wicket)
+    invariant every at in 0..index {
+      if original.lines[at].entry is :delivery(_) {
+        original.lines[..at].count(laws.takes_wicket) < original.order.size - 1
+      }
+    }
+
     invariant replayed.innings.total == original.lines[..index].sum(runs_scored)
 
     if replayed.innings.is_all_out and line.entry is :delivery(_) { fail after_all_out(index + 1) }
@@ -148,6 +156,9 @@ spec fn is_innings_of(scorebook: Book, innings: Innings) -> Bool {
     and innings.total == lines.sum(runs_scored)
     and innings.extras == lines.sum(laws.extras_on)
     and innings.wickets == lines.count(laws.takes_wicket)
+    and innings.is_all_out == (innings.wickets == order.size - 1)
+    and innings.waiting.size == max(order.size - 2 - innings.wickets, 0)
+    and innings.wickets < order.size
     and innings.legal_balls == lines.count(laws.is_legal_ball)
     and every batter: Text { innings.runs_of(batter) == laws.runs_of(lines, batter) }
 }

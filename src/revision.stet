@@ -2,6 +2,7 @@
 import ./book { Book, Line }
 import ./cell { keeps_gap }
 import ./correction { Corrected, Correction }
+import ./laws { goes_past_all_out, outcome_on }
 import ./replay { Replay, is_preserved, keeps_certain }
 
 pub data Revision { corrected: Corrected?, replayed: Replay }
@@ -28,6 +29,23 @@ pub fn Revision.new(original: Book, correction: Correction?) -> Revision {
 
   // The whole book is scored by the rules, and each cell that disagreed with them is listed.
   claim if succeeds { result.replayed.follows_laws(original.lines) }
+
+  // The delivery that's corrected is the one that was meant.
+  claim if succeeds and correction is some(given) and result.corrected is some(corrected) {
+    given.applies_to(original.lines, corrected.index)
+  }
+
+  // Apart from that, the only reason to refuse is a delivery after the side is all out.
+  spec outcomes = original.lines.map(outcome_on)
+  claim if correction is some(given) {
+    every at in 0..original.lines.size {
+      if given.applies_to(original.lines, at) {
+        fails == goes_past_all_out(original.order, outcomes.with_item_at(at, given.outcome))
+      }
+    }
+  } else {
+    fails == goes_past_all_out(original.order, outcomes)
+  }
 
   var scorebook = original
   corrected = if correction is some(given) { some(given.apply(edit scorebook)) } else { none }

@@ -22,8 +22,14 @@ pub type Entry =
   | delivery(Delivery)
   | tally(Tally)
 
-// `outcome` is what the text of `result` means.
-pub data Delivery { ball: Cell, batter: Cell, result: Cell, score: Cell, outcome: Outcome }
+pub type Delivery {
+  pub ball: Cell,
+  pub batter: Cell,
+  pub readonly result: Cell,
+  pub score: Cell,
+  pub readonly outcome: Outcome,
+}
+  claim means(@result, @outcome)
 
 // A total as it stands at this point in the innings, such as `= Asha 12`. `label` is all that comes
 // before the figure.
@@ -47,6 +53,16 @@ pub fn parse(text: Str) -> Book {
 
   Book { order: order else fail missing_order(), lines }
 }
+
+pub fn Delivery.replace_result(edit self, result: Cell, meaning: Outcome) {
+  proved require not @result.is_certain and means(result, meaning)
+
+  @result.rewrite(result.text, result.is_certain)
+  @outcome = meaning
+}
+
+// Whether the outcome is the one that the result's text stands for.
+pub spec fn means(result: Cell, meaning: Outcome) -> Bool { outcome.parse(result.text) == meaning }
 
 pub fn Book.typed(self) -> Text { @lines.map(line => line.typed()).join("") }
 

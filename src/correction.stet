@@ -8,8 +8,12 @@ const line_prefix = "line:"
 // A ball's number as the book has it now, or a line's number, counted from 1.
 pub type Place = ball(Text) | line(Int)
 
-// `outcome` is what the text of `result` means.
-pub data Correction { place: Place, result: Cell, outcome: Outcome }
+pub type Correction {
+  pub readonly place: Place,
+  pub readonly result: Cell,
+  pub readonly outcome: Outcome,
+}
+  claim book.means(@result, @outcome)
 
 // What a correction did. `before` and `after` are the results as they're typed.
 pub data Corrected { index: Size, before: Text, after: Text }
@@ -40,8 +44,7 @@ pub fn Correction.apply(self, edit scorebook: Book) -> Corrected {
     }
   }
 
-  delivery.result.rewrite(@result.text, @result.is_certain)
-  delivery.outcome = @outcome
+  delivery.replace_result(@result, @outcome)
   Corrected { index, before, after: @result.marked() }
 }
 

@@ -3,6 +3,7 @@
 import unicode
 import ./cell { Cell }
 import ./innings { BattingOrder }
+import ./layout { cell_text, delivery_text, entry_text, line_text, text_of }
 import ./outcome { Outcome }
 
 const order_heading = "batters:"
@@ -41,8 +42,14 @@ pub type Subject = batter(Text) | extras | team
 pub data Problem { line_number: Int? = none, message: Text }
 
 pub fn parse(text: Str) -> Book {
+  claim if succeeds { text_of(result.lines) == text }
+
   var order: BattingOrder? = none, lines = List<Line>()
-  for index, typed in text.split_inclusive('\n') {
+  typed_lines = text.split_inclusive('\n')
+  prove typed_lines.flat_map(typed => typed.bytes) == text
+  for index, typed in typed_lines {
+    invariant text_of(lines) == typed_lines[..index].flat_map(typed => typed.bytes)
+
     (indent, body, comment) = split_line(typed)
     entry = parse_entry(body, edit order) catch problem {
       fail Problem { line_number: index + 1, message: problem.message }
@@ -64,9 +71,15 @@ pub fn Delivery.replace_result(edit self, result: Cell, meaning: Outcome) {
 // Whether the outcome is the one that the result's text stands for.
 pub spec fn means(result: Cell, meaning: Outcome) -> Bool { outcome.parse(result.text) == meaning }
 
-pub fn Book.typed(self) -> Text { @lines.map(line => line.typed()).join("") }
+pub fn Book.typed(self) -> Text {
+  claim result == text_of(@lines)
+
+  @lines.map(line => line.typed()).join("")
+}
 
 fn Line.typed(self) -> Text {
+  claim result == line_text(self)
+
   body = match @entry {
     :verbatim(text) => text
     :delivery(Delivery { ball, batter, result, score, .. }) =>
@@ -79,6 +92,8 @@ fn Line.typed(self) -> Text {
 
 // Returns the indent, the body and the comment.
 fn split_line(typed: Str) -> (Str, Str, Str) {
+  claim result.0 + result.1 + result.2 == typed
+
   rest = typed.trim_prefix(byte_order_mark).trim_start()
   body_size = rest.find('#') else rest.trim_end().size
   (typed[..typed.size - rest.size], rest[..body_size], rest[body_size..])
@@ -86,6 +101,8 @@ fn split_line(typed: Str) -> (Str, Str, Str) {
 
 // `order` is the batting order, once a line has given it.
 fn parse_entry(body: Str, edit order: BattingOrder?) -> Entry {
+  claim if succeeds { entry_text(result) == body }
+
   if body.is_empty() { return :verbatim("") }
   if body.first_bytes(order_heading.size).equals_no_case_ascii(order_heading) {
     if order is not none {
@@ -187,12 +204,16 @@ fn is_pair(text: Str, separator: Ascii) -> Bool {
 }
 
 fn split_first_cell(text: Str) -> (Cell, Str) {
+  claim cell_text(result.0) + result.1 == text
+
   (_, after_word) = unicode.split_prefix_where(text, is_in_word)
   rest = after_word.trim_start()
   (Cell(text[..text.size - rest.size]), rest)
 }
 
 fn split_last_cell(text: Str) -> (Str, Cell) {
+  claim result.0 + cell_text(result.1) == text
+
   (rest, _) = unicode.split_suffix_where(text.trim_end(), is_in_word)
   (rest, Cell(text[rest.size..]))
 }

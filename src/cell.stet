@@ -1,6 +1,7 @@
 // One column of a scorebook's line. The text is private to this module, so nothing can overwrite it
 // without going through `rewrite`.
 import unicode
+import ./layout { cell_text }
 
 const certain_mark = "!"
 
@@ -12,6 +13,8 @@ pub type Cell {
 
 // Reads a cell and the white space after it.
 pub fn Cell.new(typed: Str) -> Cell {
+  claim cell_text(result) == typed
+
   marked = typed.trim_end()
   Cell {
     text: marked.trim_suffix(certain_mark),

@@ -1,5 +1,7 @@
 // The scorebook's file. Every character that was typed is kept, so that writing a book gives back
 // the text that it was read from.
+part well_formed
+
 import unicode
 import ./cell { Cell }
 import ./innings { BattingOrder }
@@ -42,13 +44,25 @@ pub type Subject = batter(Text) | extras | team
 pub data Problem { line_number: Int? = none, message: Text }
 
 pub fn parse(text: Str) -> Book {
-  claim if succeeds { text_of(result.lines) == text }
+  claim if succeeds { text_of(result.lines) == text and result.is_well_formed() }
 
   var order: BattingOrder? = none, lines = List<Line>()
   typed_lines = text.split_inclusive('\n')
   prove typed_lines.flat_map(typed => typed.bytes) == text
+  prove are_lines(typed_lines.map(typed => typed.bytes))
   for index, typed in typed_lines {
     invariant text_of(lines) == typed_lines[..index].flat_map(typed => typed.bytes)
+    invariant lines.map(line_text) == typed_lines[..index].map(typed => typed.bytes)
+    invariant (order is not none) == lines.any(gives_order)
+    invariant if order is some(names) { are_names(names) }
+    invariant every at, line in lines {
+      is_framed(line.indent, entry_text(line.entry), line.comment)
+        and if order is some(names) {
+          is_entry(line.entry, names, lines[..at].any(gives_order))
+        } else {
+          line.entry == :verbatim("")
+        }
+    }
 
     (indent, body, comment) = split_line(typed)
     entry = parse_entry(body, edit order) catch problem {
@@ -93,6 +107,7 @@ fn Line.typed(self) -> Text {
 // Returns the indent, the body and the comment.
 fn split_line(typed: Str) -> (Str, Str, Str) {
   claim result.0 + result.1 + result.2 == typed
+  claim if is_line(typed) { is_framed(result.0, result.1, result.2) }
 
   rest = typed.trim_prefix(byte_order_mark).trim_start()
   body_size = rest.find('#') else rest.trim_end().size
@@ -102,14 +117,29 @@ fn split_line(typed: Str) -> (Str, Str, Str) {
 // `order` is the batting order, once a line has given it.
 fn parse_entry(body: Str, edit order: BattingOrder?) -> Entry {
   claim if succeeds { entry_text(result) == body }
+  claim if succeeds {
+    if result is :verbatim(text) and text != "" {
+      old order is none and order is not none
+    } else {
+      order == old order
+    }
+  }
+
+  claim if succeeds and is_plain(body) and (old order is not some(names) or are_names(names)) {
+    if order is some(known) {
+      is_entry(result, known, old order is not none)
+    } else {
+      result == :verbatim("")
+    }
+  }
 
   if body.is_empty() { return :verbatim("") }
-  if body.first_bytes(order_heading.size).equals_no_case_ascii(order_heading) {
+  if has_heading(body) {
     if order is not none {
       fail problem("a second batting order; give each innings its own file")
     }
 
-    order = parse_order(body[order_heading.size..])
+    order = parse_order(body)
     return :verbatim(body)
   }
 
@@ -121,9 +151,14 @@ fn parse_entry(body: Str, edit order: BattingOrder?) -> Entry {
   }
 }
 
-fn parse_order(list: Str) -> BattingOrder {
+fn has_heading(body: Str) -> Bool { body.bytes.starts_with_no_case_ascii(order_heading) }
+
+fn parse_order(body: Str) -> BattingOrder {
+  require has_heading(body)
+  claim if succeeds and is_plain(body) { are_names(result) }
+
   var names = List<Text>()
-  for typed in list.split(',') {
+  for typed in body[order_heading.size..].split(',') {
     name = typed.trim()
     if not is_name(name) { fail problem("\"{name}\" can't be a batter's name") }
     if names.has(name) { fail problem("{name} is in the batting order twice") }
@@ -144,6 +179,8 @@ fn is_name(name: Str) -> Bool {
 
 // A name may have spaces in it, so it's whatever is left between the other columns.
 fn parse_delivery(body: Str, order: BattingOrder) -> Delivery {
+  claim if succeeds and is_plain(body) and are_names(order) { is_delivery(result, order) }
+
   (ball, after_ball) = split_first_cell(body)
   (before_score, score) = split_last_cell(after_ball)
   (name, result) = split_last_cell(before_score)
@@ -164,8 +201,12 @@ pub fn parse_result(result: Cell) -> Outcome {
 }
 
 fn parse_tally(body: Str, order: BattingOrder) -> Tally {
+  claim if succeeds and is_plain(body) and body.starts_with(tally_mark) and are_names(order) {
+    is_tally(result, order)
+  }
+
   (label, figure) = split_last_cell(body)
-  subject = parse_subject(label.trim_prefix(tally_mark).trim())
+  subject = parse_label(label)
   if subject is :batter(name) and not order.has(name) {
     fail problem("expected a batter, extras or total, and a figure, as in: = {order[0]} 12")
   }
@@ -177,6 +218,8 @@ fn parse_tally(body: Str, order: BattingOrder) -> Tally {
 
   Tally { label, subject, figure }
 }
+
+fn parse_label(label: Str) -> Subject { parse_subject(label.trim_prefix(tally_mark).trim()) }
 
 fn parse_subject(name: Str) -> Subject {
   if name.equals_no_case_ascii("extras") { return :extras }
@@ -196,15 +239,23 @@ fn check(cell: Cell, is_valid: Bool, expected: Str) {
 }
 
 // The replay compares figures as text, so each number has just one spelling.
-fn is_number(text: Str) -> Bool { text.to_u64() is some(number) and "{number}" == text }
+fn is_number(text: Str) -> Bool {
+  claim result == is_numeral(text)
+
+  text.to_u64() is some(number) and "{number}" == text
+}
 
 fn is_pair(text: Str, separator: Ascii) -> Bool {
+  claim result == is_two_numerals(text, separator)
+
   (first, some(second)) = text.cut(separator) else return false
   is_number(first) and is_number(second)
 }
 
 fn split_first_cell(text: Str) -> (Cell, Str) {
   claim cell_text(result.0) + result.1 == text
+  claim is_blank(result.0.gap)
+  claim result.1.size == 0 or (result.0.gap.bytes.any(is_separator) and not is_space(result.1[0]))
 
   (_, after_word) = unicode.split_prefix_where(text, is_in_word)
   rest = after_word.trim_start()
@@ -213,6 +264,8 @@ fn split_first_cell(text: Str) -> (Cell, Str) {
 
 fn split_last_cell(text: Str) -> (Str, Cell) {
   claim result.0 + cell_text(result.1) == text
+  claim is_blank(result.1.gap)
+  claim result.0.size == 0 or ends_column(result.0)
 
   (rest, _) = unicode.split_suffix_where(text.trim_end(), is_in_word)
   (rest, Cell(text[rest.size..]))

@@ -1,8 +1,7 @@
 // The scorebook's file. Every character that was typed is kept, so that writing a book gives back
 // the text that it was read from.
-part well_formed
+part well_formed, reading_back
 
-import unicode
 import ./cell { Cell }
 import ./innings { BattingOrder }
 import ./layout { cell_text, delivery_text, entry_text, line_text, text_of }
@@ -45,12 +44,31 @@ pub data Problem { line_number: Int? = none, message: Text }
 
 pub fn parse(text: Str) -> Book {
   claim if succeeds { text_of(result.lines) == text and result.is_well_formed() }
+  claim every written: Book {
+    if written.is_well_formed() and text_of(written.lines) == text {
+      succeeds and result == written
+    }
+  }
 
   var order: BattingOrder? = none, lines = List<Line>()
   typed_lines = text.split_inclusive('\n')
   prove typed_lines.flat_map(typed => typed.bytes) == text
   prove are_lines(typed_lines.map(typed => typed.bytes))
+  prove every written: Book {
+    if written.is_well_formed() and text_of(written.lines) == text {
+      written.lines.map(line_text) == typed_lines.map(typed => typed.bytes)
+    }
+  } by {
+    lines_read_back(written, typed_lines)
+  }
+
   for index, typed in typed_lines {
+    invariant every written: Book {
+      if written.is_well_formed() and text_of(written.lines) == text {
+        lines == written.lines[..index] and (order is none or order == written.order)
+      }
+    }
+
     invariant text_of(lines) == typed_lines[..index].flat_map(typed => typed.bytes)
     invariant lines.map(line_text) == typed_lines[..index].map(typed => typed.bytes)
     invariant (order is not none) == lines.any(gives_order)
@@ -108,6 +126,11 @@ fn Line.typed(self) -> Text {
 fn split_line(typed: Str) -> (Str, Str, Str) {
   claim result.0 + result.1 + result.2 == typed
   claim if is_line(typed) { is_framed(result.0, result.1, result.2) }
+  claim every line: Line {
+    if is_framed(line.indent, entry_text(line.entry), line.comment) and typed == line_text(line) {
+      result.0 == line.indent and result.1 == entry_text(line.entry) and result.2 == line.comment
+    }
+  }
 
   rest = typed.trim_prefix(byte_order_mark).trim_start()
   body_size = rest.find('#') else rest.trim_end().size
@@ -131,6 +154,19 @@ fn parse_entry(body: Str, edit order: BattingOrder?) -> Entry {
     } else {
       result == :verbatim("")
     }
+  }
+
+  claim every entry: Entry {
+    every names: BattingOrder {
+      if body == entry_text(entry)
+          and is_entry(entry, names, old order is not none)
+          and (old order is none or old order == names)
+          and are_names(names) {
+        succeeds and result == entry and (order is none or order == names)
+      }
+    }
+  } by {
+    entry_starts_plainly(entry, names)
   }
 
   if body.is_empty() { return :verbatim("") }
@@ -180,6 +216,13 @@ fn is_name(name: Str) -> Bool {
 // A name may have spaces in it, so it's whatever is left between the other columns.
 fn parse_delivery(body: Str, order: BattingOrder) -> Delivery {
   claim if succeeds and is_plain(body) and are_names(order) { is_delivery(result, order) }
+  claim every written: Delivery {
+    if is_delivery(written, order) and are_names(order) and body == delivery_text(written) {
+      succeeds and result == written
+    }
+  } by {
+    delivery_splits(body, written, order)
+  }
 
   (ball, after_ball) = split_first_cell(body)
   (before_score, score) = split_last_cell(after_ball)
@@ -203,6 +246,14 @@ pub fn parse_result(result: Cell) -> Outcome {
 fn parse_tally(body: Str, order: BattingOrder) -> Tally {
   claim if succeeds and is_plain(body) and body.starts_with(tally_mark) and are_names(order) {
     is_tally(result, order)
+  }
+
+  claim every written: Tally {
+    if is_tally(written, order) and body == written.label + cell_text(written.figure) {
+      succeeds and result == written
+    }
+  } by {
+    tally_splits(body, written, order)
   }
 
   (label, figure) = split_last_cell(body)
@@ -257,8 +308,8 @@ fn split_first_cell(text: Str) -> (Cell, Str) {
   claim is_blank(result.0.gap)
   claim result.1.size == 0 or (result.0.gap.bytes.any(is_separator) and not is_space(result.1[0]))
 
-  (_, after_word) = unicode.split_prefix_where(text, is_in_word)
-  rest = after_word.trim_start()
+  word_end = text.bytes.find_where(is_separator) else text.size
+  rest = text[word_end..].trim_start()
   (Cell(text[..text.size - rest.size]), rest)
 }
 
@@ -267,11 +318,16 @@ fn split_last_cell(text: Str) -> (Str, Cell) {
   claim is_blank(result.1.gap)
   claim result.0.size == 0 or ends_column(result.0)
 
-  (rest, _) = unicode.split_suffix_where(text.trim_end(), is_in_word)
-  (rest, Cell(text[rest.size..]))
+  word_start = if text.trim_end().bytes.find_last_where(is_separator) is some(at) {
+    at + 1
+  } else {
+    0
+  }
+
+  (text[..word_start], Cell(text[word_start..]))
 }
 
-fn is_in_word(character: Char) -> Bool { character is not (' ' | '\t') }
+fn is_separator(byte: u8) -> Bool { byte is ' ' | '\t' }
 
 fn problem(message: Str) -> Problem { Problem { message } }
 

@@ -38,9 +38,15 @@ type PartKind = call | runs | penalty | crossing | departure
 // Reads a result, whose parts are joined by `+`. Returns none if it isn't one, or if its parts
 // can't all happen on one ball.
 pub fn parse(notation: Str) -> Outcome? {
+  // So a result can't run into the next column or into a comment.
+  claim if result is not none { is_notation(notation) }
+
   lowered = notation.lower_ascii()
   var outcome = Outcome {}, kinds = Set<PartKind>()
+  proof parts_are_notation(lowered)
   for part in lowered.split('+') {
+    invariant if every part in _rest.remaining() { is_notation(part) } { is_notation(lowered) }
+
     for kind in try outcome.add_part(part) {
       if kinds.has(kind) { return none }
       kinds.add(kind)
@@ -52,6 +58,8 @@ pub fn parse(notation: Str) -> Outcome? {
 
 // Returns the kinds that the part takes up, or none if it isn't a part.
 fn Outcome.add_part(edit self, part: Str) -> List<PartKind>? {
+  claim if result is not none { is_notation(part) }
+
   if Departure.all.first_where(each => each.notation == part) is some(departure) {
     @departure = departure
     return [:departure]
@@ -91,4 +99,15 @@ fn Outcome.add_part(edit self, part: Str) -> List<PartKind>? {
     }
     else => none
   }
+}
+
+spec fn is_notation(text: [u8]) -> Bool {
+  text.size > 0 and every byte in text { byte is '0'..='9' | 'a'..='z' | 'A'..='Z' | '.' | '+' }
+}
+
+proof fn parts_are_notation(text: [u8]) {
+  decreases text.size
+  claim if every part in text.parts('+') { is_notation(part) } { is_notation(text) }
+
+  if text.find('+') is some(at) { parts_are_notation(text[at + 1..]) }
 }

@@ -2,10 +2,13 @@
 part of book
 
 pub spec fn Book.is_well_formed(self) -> Bool {
-  @lines.any(gives_order) and are_lines(@lines.map(line_text)) and every at, line in @lines {
-    is_framed(line.indent, entry_text(line.entry), line.comment)
-      and is_entry(line.entry, @order, @lines[..at].any(gives_order))
-  }
+  are_names(@order)
+    and @lines.any(gives_order)
+    and are_lines(@lines.map(line_text))
+    and every at, line in @lines {
+      is_framed(line.indent, entry_text(line.entry), line.comment)
+        and is_entry(line.entry, @order, @lines[..at].any(gives_order))
+    }
 }
 
 spec fn gives_order(line: Line) -> Bool { line.entry is :verbatim(text) and text != "" }
@@ -109,7 +112,5 @@ spec fn is_gap(text: [u8]) -> Bool {
 }
 
 spec fn ends_column(text: [u8]) -> Bool { text.last() is some(byte) and is_separator(byte) }
-
-spec fn is_separator(byte: u8) -> Bool { byte is ' ' | '\t' }
 
 spec fn is_space(byte: u8) -> Bool { byte is ' ' | '\t' | '\n' | '\r' | 12 }

@@ -1,6 +1,6 @@
 // The scorebook's file. Every character that was typed is kept, so that writing a book gives back
 // the text that it was read from.
-part well_formed, reading_back
+part well_formed, reading_back, rewriting
 
 import ./cell { Cell }
 import ./innings { BattingOrder }

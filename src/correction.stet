@@ -34,6 +34,10 @@ pub fn Correction.apply(self, edit scorebook: Book) -> Corrected {
     if @applies_to(old scorebook.lines, at) { succeeds }
   }
 
+  claim if (old scorebook).is_well_formed() { scorebook.is_well_formed() } by {
+    book.stays_well_formed(old scorebook, scorebook)
+  }
+
   index = find(scorebook.lines, @place)
   :delivery(delivery) = edit scorebook.lines[index].entry else panic("find returns a delivery")
   before = delivery.result.marked()

@@ -1,0 +1,109 @@
+// Why a book is still well formed after some of its cells are rewritten.
+part of book
+
+import ./cell { keeps_gap }
+
+// Whether the line differs only in its cells, each of which has a text that may stand there.
+pub spec fn is_rewritten(before: Line, after: Line, order: BattingOrder) -> Bool {
+  after.indent == before.indent and after.comment == before.comment and match before.entry {
+    :verbatim(_) => after.entry == before.entry
+    :delivery(was) => after.entry is :delivery(now)
+      and keeps_gap(was.ball, now.ball)
+      and (now.ball == was.ball or is_two_numerals(now.ball.text, '.'))
+      and keeps_gap(was.batter, now.batter)
+      and (now.batter == was.batter or order.has(now.batter.text))
+      and keeps_gap(was.result, now.result)
+      and keeps_gap(was.score, now.score)
+      and (now.score == was.score or is_two_numerals(now.score.text, '/'))
+    :tally(was) => after.entry is :tally(now)
+      and now.label == was.label
+      and now.subject == was.subject
+      and keeps_gap(was.figure, now.figure)
+      and (now.figure == was.figure
+        or if now.subject is :team {
+          is_two_numerals(now.figure.text, '/')
+        } else {
+          is_numeral(now.figure.text)
+        })
+  }
+}
+
+pub proof fn stays_well_formed(before: Book, after: Book) {
+  require before.is_well_formed(),
+    after.order == before.order,
+    after.lines.size == before.lines.size
+  require every at, line in before.lines { is_rewritten(line, after.lines[at], before.order) }
+  claim after.is_well_formed()
+
+  prove after.lines.map(gives_order) == before.lines.map(gives_order)
+  prove every at in 0..=before.lines.size {
+    after.lines[..at].any(gives_order) == before.lines[..at].any(gives_order)
+  }
+
+  prove every at, line in after.lines {
+    is_framed(line.indent, entry_text(line.entry), line.comment)
+      and is_entry(line.entry, before.order, before.lines[..at].any(gives_order))
+      and is_line(line_text(line))
+      and (line_text(line).last() == '\n') == (line_text(before.lines[at]).last() == '\n')
+  } by {
+    line_stays_well_formed(
+      before.lines[at],
+      line,
+      before.order,
+      before.lines[..at].any(gives_order),
+    )
+  }
+}
+
+proof fn line_stays_well_formed(
+  before: Line,
+  after: Line,
+  order: BattingOrder,
+  is_order_known: Bool,
+) {
+  require is_rewritten(before, after, order), are_names(order), is_line(line_text(before))
+  require is_framed(before.indent, entry_text(before.entry), before.comment)
+  require is_entry(before.entry, order, is_order_known)
+  claim is_framed(after.indent, entry_text(after.entry), after.comment)
+  claim is_entry(after.entry, order, is_order_known)
+  claim is_line(line_text(after))
+  claim (line_text(after).last() == '\n') == (line_text(before).last() == '\n')
+
+  if before.entry is :verbatim(_) { return }
+  prove is_entry(after.entry, order, true)
+  entry_starts_plainly(before.entry, order)
+  entry_starts_plainly(after.entry, order)
+  entry_ends_plainly(before.entry, order)
+  entry_ends_plainly(after.entry, order)
+  body_can_change(before.indent, entry_text(before.entry), entry_text(after.entry), before.comment)
+}
+
+spec fn last_gap(entry: Entry) -> [u8] {
+  match entry {
+    :verbatim(_) => []
+    :delivery(delivery) => delivery.score.gap
+    :tally(tally) => tally.figure.gap
+  }
+}
+
+proof fn entry_ends_plainly(entry: Entry, order: BattingOrder) {
+  require is_entry(entry, order, true), are_names(order), entry is not :verbatim(_)
+  claim is_plain(entry_text(entry))
+  claim entry_text(entry).last() is some(last) and is_space(last) == (last_gap(entry).size > 0)
+
+  if entry is :delivery(delivery) { cells_are_words(delivery, order) }
+  if entry is :tally(tally) { figure_is_word(tally, order) }
+}
+
+proof fn body_can_change(indent: [u8], before: [u8], after: [u8], comment: [u8]) {
+  require is_framed(indent, before, comment), is_line(indent + before + comment)
+  require before.size > 0, after.size > 0, is_plain(after), after[0] is '0'..='9' | '?' | '='
+  require is_space(after[after.size - 1]) == is_space(before[before.size - 1])
+  claim is_framed(indent, after, comment) and is_line(indent + after + comment)
+  claim ((indent + after + comment).last() == '\n') == ((indent + before + comment).last() == '\n')
+
+  prove every at, byte in indent { byte == (indent + before + comment)[at] }
+  prove every at, byte in comment {
+    byte == (indent + before + comment)[indent.size + before.size + at]
+  }
+}

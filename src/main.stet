@@ -5,6 +5,7 @@ import system
 import ./book { Problem }
 import ./correction { Correction }
 import ./laws
+import ./layout
 import ./report
 import ./revision { Revision }
 
@@ -24,6 +25,9 @@ const exit_contradicted: u8 = 1
 const exit_refused: u8 = 2
 const exit_report_lost: u8 = 3
 
+// There's no other way to a file, so the claims on that function cover every command.
+claim never uses files except [revise_file]
+
 fn main() -> u8 {
   options = cli.read<Options>("scorebook") catch e { return cli.report(e) }
   match options.command {
@@ -37,6 +41,7 @@ fn main() -> u8 {
 
 fn run(file: cli.File, correction: Correction?, is_dry_run: Bool) -> u8 {
   claim revise_file.calls.size == 1
+  claim before revise_file(_, given, is_dry) { given == correction and is_dry == is_dry_run }
   claim if revise_file failed _ { result == 2 }
 
   // A script can tell from the exit code alone whether the revised book has a contradiction.
@@ -68,6 +73,11 @@ fn run(file: cli.File, correction: Correction?, is_dry_run: Bool) -> u8 {
 
 fn revise_file(path: Path, correction: Correction?, is_dry_run: Bool) -> Revision {
   claim if is_dry_run { io.update never called }
+  claim if succeeds and not is_dry_run {
+    any io.update(target, _, _, _) returned _ { target == path }
+  }
+
+  claim io.update.calls.size <= 1
   claim never uses files except [files.read, io.update]
 
   if is_dry_run { return revise(io.read(path), correction) }
@@ -75,6 +85,14 @@ fn revise_file(path: Path, correction: Correction?, is_dry_run: Bool) -> Revisio
   // Two runs on one file take turns here, so neither loses the other's work.
   var saved: Revision? = none
   io.update(path, contents => {
+    // What's saved is the whole revision of what the file held, and that's the one that's reported.
+    claim if succeeds {
+      contents is some(held)
+        and saved is some(reported)
+        and identical(reported, revise(held, correction))
+        and result == layout.text_of(reported.replayed.book.lines)
+    }
+
     revised = revise(contents else fail io.error(path, :missing), correction)
     typed = revised.replayed.book.typed()
     saved = revised
@@ -85,6 +103,15 @@ fn revise_file(path: Path, correction: Correction?, is_dry_run: Bool) -> Revisio
 }
 
 fn revise(contents: [u8], correction: Correction?) -> Revision {
+  claim if succeeds {
+    contents.utf8() is some(text) and identical(result, Revision(book.parse(text), correction))
+  }
+
+  // The text that's saved reads back as the book that was replayed.
+  claim if succeeds {
+    book.parse(result.replayed.book.typed()) == result.replayed.book
+  }
+
   text = contents.utf8() else fail Problem { message: "isn't UTF-8 text" }
   Revision(book.parse(text), correction)
 }

@@ -144,6 +144,23 @@ test "a dry run leaves the file alone" with scenarios {
   })
 }
 
+test "a dry run of a correction reports what the real one does" with scenarios {
+  with_book(over, () => {
+    dry = run_command("correct book 0.1 1 --dry-run")
+    expect read_file("book") == over
+    real = run_command("correct book 0.1 1")
+    expect dry
+      == CommandResult { exit_code: 1, stdout: real.stdout + "Dry run: the file wasn't changed.\n" }
+  })
+}
+
+test "a wrong command line is refused" with scenarios {
+  with_book(sketch, () => {
+    expect run_command(each("correct book 0.2", "replay book --dry", "book")).exit_code == 2
+    expect read_file("book") == sketch
+  })
+}
+
 test "a file that can't be used is refused and left alone" with scenarios {
   mistyped = sketch + "0.3 Bob 1 7/0\n"
   with_book(mistyped, () => {

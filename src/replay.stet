@@ -1,7 +1,9 @@
 // Replays a book's results from the first ball, and brings its derived names and figures into line.
+part replay_spelling
+
 import ./book { Book, Delivery, Line, Problem, Tally }
 import ./cell { Cell, keeps_gap }
-import ./innings { Innings }
+import ./innings { BattingOrder, Innings }
 import ./laws { Figure, cells, figures, runs_scored }
 
 // A cell that the replay disagreed with. If it's certain, it's a contradiction and was kept.
@@ -32,6 +34,7 @@ pub fn replay(original: Book) -> Replay {
   // No run is lost or made up, whatever the scorer saw.
   claim if succeeds { result.innings.total == original.lines.sum(runs_scored) }
   claim if succeeds { result.follows_laws(original.lines) }
+  claim if succeeds and original.is_well_formed() { result.book.is_well_formed() }
 
   var replayed = Replay {
     book: Book { order: original.order, lines: [] },
@@ -56,6 +59,7 @@ pub fn replay(original: Book) -> Replay {
     replayed.add_line(line)
   }
 
+  proof writes_well_formed(original, replayed)
   replayed
 }
 

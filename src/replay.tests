@@ -38,6 +38,14 @@ test "indents, tabs and line endings are kept" {
       + " \t= total\t5/0"
 }
 
+test "names that look like other parts of a line are read back" {
+  name = each("A 1", "1 1/0", "= total", "batters: B", "? ?", "0.1", "\u{feff}", "Zoë\u{a0}")
+  once = replay(books.parse("batters: {name}, Ben\n? ?\t2 ?\n= {name} ?")).book
+  expect once.typed() == "batters: {name}, Ben\n0.1 {name}\t2 2/0\n= {name} 2"
+  twice = replay(books.parse(once.typed()))
+  expect twice.book == once and twice.differences == [[], [], []]
+}
+
 test "the replay takes its batter from an observation" {
   replayed = replay_lines(["0.1 Asha 1 ?", "0.2 Asha! 4 ?", "0.3 ? 1 ?", "0.4 Ben! 2 ?"])
   expect replayed.lines()

@@ -29,6 +29,7 @@ pub fn Revision.new(original: Book, correction: Correction?) -> Revision {
 
   // The whole book is scored by the rules, and each cell that disagreed with them is listed.
   claim if succeeds { result.replayed.follows_laws(original.lines) }
+  claim if succeeds and original.is_well_formed() { result.replayed.book.is_well_formed() }
 
   // The delivery that's corrected is the one that was meant.
   claim if succeeds and correction is some(given) and result.corrected is some(corrected) {

@@ -178,6 +178,7 @@ fn check_correction(given: [Row], index: Int, ball: Ball) {
   revised = Revision(original, correction)
   (rewrites, contradictions) = model_report(before, after)
   expect revised.replayed.book.typed() == after.text
+  expect books.parse(after.text) == revised.replayed.book
   expect report.describe(revised) == heading + rewrites + contradictions + after.totals
   expect report.has_contradictions(revised.replayed) == (contradictions != "")
 }

@@ -107,3 +107,20 @@ proof fn body_can_change(indent: [u8], before: [u8], after: [u8], comment: [u8])
     byte == (indent + before + comment)[indent.size + before.size + at]
   }
 }
+
+pub proof fn count_is_numeral(count: Int) {
+  require 0 <= count < 1 << 64
+  claim is_numeral(signed_decimal(count))
+
+  decimal_back(count)
+}
+
+pub proof fn counts_are_numerals(first: Int, separator: u8, second: Int) {
+  require 0 <= first < 1 << 64, 0 <= second < 1 << 64, separator is '.' | '/'
+  claim is_two_numerals(signed_decimal(first) + [separator] + signed_decimal(second), separator)
+
+  count_is_numeral(first)
+  count_is_numeral(second)
+  numeral_is_digits(signed_decimal(first))
+  cut_join(signed_decimal(first), separator, signed_decimal(second))
+}

@@ -89,12 +89,12 @@ spec fn is_tally(tally: Tally, order: BattingOrder) -> Bool {
 
 spec fn is_unknown(cell: Cell) -> Bool { cell.text == "?" and not cell.is_certain }
 
-spec fn is_numeral(text: [u8]) -> Bool {
+pub spec fn is_numeral(text: [u8]) -> Bool {
   number = value_of_digits(text, 10)
   0 <= number < 1 << 64 and text == signed_decimal(number)
 }
 
-spec fn is_two_numerals(text: [u8], separator: u8) -> Bool {
+pub spec fn is_two_numerals(text: [u8], separator: u8) -> Bool {
   (first, some(second)) = text.cut(separator) else return false
   is_numeral(first) and is_numeral(second)
 }

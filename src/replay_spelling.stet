@@ -1,0 +1,56 @@
+// Why every name and figure that the replay writes is one that can be read back.
+part of replay
+
+import ./book as books
+import ./harm
+
+proof fn writes_well_formed(original: Book, replayed: Replay) {
+  require replayed.follows_laws(original.lines), replayed.book.order == original.order
+  require every at, line in original.lines { is_preserved(line, replayed.book.lines[at]) }
+  claim if original.is_well_formed() { replayed.book.is_well_formed() }
+
+  if not original.is_well_formed() { return }
+  Book { order, lines } = replayed.book
+  prove harm.only_sees_team(order, lines)
+  harm.the_team_adds_up(replayed, original.lines)
+  prove every at, line in original.lines { books.is_rewritten(line, lines[at], order) } by {
+    figures_are_numerals(order, lines, at)
+  }
+
+  books.stays_well_formed(original, replayed.book)
+}
+
+// No figure is above the innings' own, and those fit in an Int.
+proof fn figures_are_numerals(order: BattingOrder, lines: [Line], at: Int) {
+  require 0 <= at < lines.size <= Int.max_value(), lines.sum(runs_scored) <= Int.max_value()
+
+  spec due = figures(order, lines[..at], lines[at])
+  claim match lines[at].entry {
+    :verbatim(_) => true
+    :delivery(_) =>
+      books.is_two_numerals(due[0].text, '.') and books.is_two_numerals(due[2].text, '/')
+    :tally(tally) => if tally.subject is :team {
+      books.is_two_numerals(due[0].text, '/')
+    } else {
+      books.is_numeral(due[0].text)
+    }
+  }
+
+  above = lines[..at]
+  prove above + [lines[at]] == lines[..=at]
+  prove 0 <= above.sum(runs_scored) <= lines[..=at].sum(runs_scored) <= lines.sum(runs_scored)
+  balls = above.count(laws.is_legal_ball)
+  books.counts_are_numerals(balls / 6, '.', balls % 6 + 1)
+  books.counts_are_numerals(above.sum(runs_scored), '/', above.count(laws.takes_wicket))
+  books.counts_are_numerals(
+    lines[..=at].sum(runs_scored),
+    '/',
+    lines[..=at].count(laws.takes_wicket),
+  )
+  prove 0 <= above.sum(laws.extras_on) <= above.sum(runs_scored)
+  books.count_is_numeral(above.sum(laws.extras_on))
+  if lines[at].entry is :tally(Tally { subject: :batter(name), .. }) {
+    prove 0 <= laws.runs_of(above, name) <= above.sum(runs_scored)
+    books.count_is_numeral(laws.runs_of(above, name))
+  }
+}

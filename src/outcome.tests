@@ -55,3 +55,50 @@ test "extras, and whether the batters change ends" {
   outcome = parse(notation) else panic("the notation is valid")
   expect (outcome.extras(), outcome.changes_ends()) == (extras, changes_ends)
 }
+
+// README.md's table, with what each part takes up: the Call, Runs, Penalty, crossing or Departure.
+table Part        | typed: Str | takes: Str | meaning: Outcome {
+  dot             | "."        | "R"        | Outcome {}
+  nought          | "0"        | "R"        | Outcome {}
+  three           | "3"        | "R"        | Outcome { off_bat: 3 }
+  bye             | "B"        | "R"        | Outcome { byes: 1 }
+  leg_byes        | "12lb"     | "R"        | Outcome { byes: 12 }
+  wide            | "wd"       | "CR"       | Outcome { call: :wide }
+  wides           | "3Wd"      | "CR"       | Outcome { call: :wide, byes: 2 }
+  no_ball         | "NB"       | "C"        | Outcome { call: :no_ball }
+  penalty         | "5p"       | "P"        | Outcome { penalty: 5 }
+  crossing        | "x"        | "X"        | Outcome { crossed: true }
+  out             | "W"        | "D"        | Outcome { departure: :striker_out }
+  partner_out     | "wn"       | "D"        | Outcome { departure: :non_striker_out }
+  retires         | "r"        | "D"        | Outcome { departure: :striker_retires }
+  partner_retires | "Rn"       | "D"        | Outcome { departure: :non_striker_retires }
+}
+
+fn combined(parts: [Part]) -> Outcome? {
+  taken = parts.map(part => part.takes).join("")
+  if taken.chars.any(kind => taken.count("{kind}") > 1) { return none }
+  meanings = parts.map(part => part.meaning)
+  Outcome {
+    call: meanings.first_where(each => each.call != :legal)?.call else :legal,
+    off_bat: meanings.sum(each => each.off_bat),
+    byes: meanings.sum(each => each.byes),
+    penalty: meanings.sum(each => each.penalty),
+    crossed: meanings.any(each => each.crossed),
+    departure: meanings.filter_map(each => each.departure).first(),
+  }
+}
+
+fn check_parts(parts: [Part]) {
+  expect parse(parts.map(part => part.typed).join("+")) == combined(parts)
+}
+
+test "any two or three parts mean what they do alone, unless they clash" {
+  for first in Part.all {
+    for second in Part.all {
+      check_parts([first, second])
+      for third in Part.all { check_parts([first, second, third]) }
+    }
+  }
+
+  check_parts([:penalty, :partner_out, :three, :crossing, :no_ball])
+}

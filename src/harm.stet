@@ -95,9 +95,6 @@ proof fn runs_add_up(order: BattingOrder, lines: [Line]) {
   last = lines.last() else return
   above = lines[..lines.size - 1]
   runs_add_up(order, above)
-  prove every name in order {
-    laws.runs_of(lines, name) == laws.runs_of(above, name) + laws.credit(last, name)
-  }
 
   prove order.sum(name => laws.credit(last, name)) + laws.extras_on(last) == laws.runs_scored(last)
 }

@@ -27,30 +27,12 @@ proof fn lines_are_unique(left: [[u8]], right: [[u8]]) {
     spec whole = left.flat_map(line => line)
     prove whole == left[0] + left[1..].flat_map(line => line)
     prove whole == right[0] + right[1..].flat_map(line => line)
-    prove whole[left[0].size - 1] == left[0][left[0].size - 1]
-    prove whole[right[0].size - 1] == right[0][right[0].size - 1]
-    prove left[0].size == right[0].size
-    prove left[0] == right[0]
     lines_are_unique(left[1..], right[1..])
   }
 }
 
 spec fn is_word(text: [u8]) -> Bool {
   text.size > 0 and every byte in text { not is_space(byte) and byte != '!' and byte != '#' }
-}
-
-proof fn numeral_is_digits(text: [u8]) {
-  require is_numeral(text)
-  claim text.size > 0 and every byte in text { '0' <= byte <= '9' }
-}
-
-proof fn pair_is_word(text: [u8], separator: u8) {
-  require is_two_numerals(text, separator), separator is '.' | '/'
-  claim is_word(text) and '0' <= text[0] <= '9'
-
-  (first, some(second)) = text.cut(separator) else return
-  numeral_is_digits(first)
-  numeral_is_digits(second)
 }
 
 proof fn cell_reads_back(typed: Str, cell: Cell) {
@@ -69,18 +51,6 @@ proof fn last_cell_reads_back(text: Str, rest: [u8], cell: Cell) {
   claim split_last_cell(text).0 == rest and split_last_cell(text).1 == cell
 }
 
-proof fn cells_are_words(delivery: Delivery, order: BattingOrder) {
-  require is_delivery(delivery, order), are_names(order)
-  claim is_word(delivery.ball.text)
-    and is_word(delivery.result.text)
-    and is_word(delivery.score.text)
-  claim is_name_text(delivery.batter.text)
-  claim delivery.ball.text[0] is '0'..='9' | '?'
-
-  if not is_unknown(delivery.ball) { pair_is_word(delivery.ball.text, '.') }
-  if not is_unknown(delivery.score) { pair_is_word(delivery.score.text, '/') }
-}
-
 proof fn delivery_splits(body: Str, delivery: Delivery, order: BattingOrder) {
   require is_delivery(delivery, order), are_names(order), body == delivery_text(delivery)
   claim {
@@ -95,7 +65,6 @@ proof fn delivery_splits(body: Str, delivery: Delivery, order: BattingOrder) {
   }
 
   Delivery { ball, batter, result: typed, score, .. } = delivery
-  cells_are_words(delivery, order)
   first_cell_reads_back(body, ball, cell_text(batter) + cell_text(typed) + cell_text(score))
   after_ball = split_first_cell(body).1
   last_cell_reads_back(after_ball, cell_text(batter) + cell_text(typed), score)
@@ -104,19 +73,10 @@ proof fn delivery_splits(body: Str, delivery: Delivery, order: BattingOrder) {
   cell_reads_back(split_last_cell(before_score).0, batter)
 }
 
-proof fn figure_is_word(tally: Tally, order: BattingOrder) {
-  require is_tally(tally, order)
-  claim is_word(tally.figure.text)
-
-  if is_numeral(tally.figure.text) { numeral_is_digits(tally.figure.text) }
-  if is_two_numerals(tally.figure.text, '/') { pair_is_word(tally.figure.text, '/') }
-}
-
 proof fn tally_splits(body: Str, tally: Tally, order: BattingOrder) {
   require is_tally(tally, order), body == tally.label + cell_text(tally.figure)
   claim split_last_cell(body).0 == tally.label and split_last_cell(body).1 == tally.figure
 
-  figure_is_word(tally, order)
   last_cell_reads_back(body, tally.label, tally.figure)
 }
 
@@ -125,9 +85,5 @@ proof fn entry_starts_plainly(entry: Entry, order: BattingOrder) {
   claim if is_entry(entry, order, true) and are_names(order) and entry is not :verbatim(_) {
     entry_text(entry).first() is some(first)
       and if entry is :tally(_) { first == '=' } else { first is '0'..='9' | '?' }
-  }
-
-  if entry is :delivery(delivery) and is_delivery(delivery, order) and are_names(order) {
-    cells_are_words(delivery, order)
   }
 }

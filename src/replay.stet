@@ -43,9 +43,7 @@ pub fn replay(original: Book) -> Replay {
   }
 
   for index, line in original.lines {
-    invariant replayed.book.order == original.order
     invariant replayed.follows_laws(original.lines[..index])
-    invariant every at in 0..index { is_preserved(original.lines[at], replayed.book.lines[at]) }
     invariant replayed.innings.wickets == original.lines[..index].count(laws.takes_wicket)
     invariant every at in 0..index {
       if original.lines[at].entry is :delivery(_) {

@@ -11,7 +11,6 @@ proof fn writes_well_formed(original: Book, replayed: Replay) {
 
   if not original.is_well_formed() { return }
   Book { order, lines } = replayed.book
-  prove harm.only_sees_team(order, lines)
   harm.the_team_adds_up(replayed, original.lines)
   prove every at, line in original.lines { books.is_rewritten(line, lines[at], order) } by {
     figures_are_numerals(order, lines, at)
@@ -37,20 +36,11 @@ proof fn figures_are_numerals(order: BattingOrder, lines: [Line], at: Int) {
   }
 
   above = lines[..at]
-  prove above + [lines[at]] == lines[..=at]
   prove 0 <= above.sum(runs_scored) <= lines[..=at].sum(runs_scored) <= lines.sum(runs_scored)
   balls = above.count(laws.is_legal_ball)
   books.counts_are_numerals(balls / 6, '.', balls % 6 + 1)
-  books.counts_are_numerals(above.sum(runs_scored), '/', above.count(laws.takes_wicket))
-  books.counts_are_numerals(
-    lines[..=at].sum(runs_scored),
-    '/',
-    lines[..=at].count(laws.takes_wicket),
-  )
   prove 0 <= above.sum(laws.extras_on) <= above.sum(runs_scored)
-  books.count_is_numeral(above.sum(laws.extras_on))
   if lines[at].entry is :tally(Tally { subject: :batter(name), .. }) {
     prove 0 <= laws.runs_of(above, name) <= above.sum(runs_scored)
-    books.count_is_numeral(laws.runs_of(above, name))
   }
 }

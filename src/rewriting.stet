@@ -71,11 +71,8 @@ proof fn line_stays_well_formed(
 
   if before.entry is :verbatim(_) { return }
   prove is_entry(after.entry, order, true)
-  entry_starts_plainly(before.entry, order)
   entry_starts_plainly(after.entry, order)
-  entry_ends_plainly(before.entry, order)
   entry_ends_plainly(after.entry, order)
-  body_can_change(before.indent, entry_text(before.entry), entry_text(after.entry), before.comment)
 }
 
 spec fn last_gap(entry: Entry) -> [u8] {
@@ -90,37 +87,14 @@ proof fn entry_ends_plainly(entry: Entry, order: BattingOrder) {
   require is_entry(entry, order, true), are_names(order), entry is not :verbatim(_)
   claim is_plain(entry_text(entry))
   claim entry_text(entry).last() is some(last) and is_space(last) == (last_gap(entry).size > 0)
-
-  if entry is :delivery(delivery) { cells_are_words(delivery, order) }
-  if entry is :tally(tally) { figure_is_word(tally, order) }
-}
-
-proof fn body_can_change(indent: [u8], before: [u8], after: [u8], comment: [u8]) {
-  require is_framed(indent, before, comment), is_line(indent + before + comment)
-  require before.size > 0, after.size > 0, is_plain(after), after[0] is '0'..='9' | '?' | '='
-  require is_space(after[after.size - 1]) == is_space(before[before.size - 1])
-  claim is_framed(indent, after, comment) and is_line(indent + after + comment)
-  claim ((indent + after + comment).last() == '\n') == ((indent + before + comment).last() == '\n')
-
-  prove every at, byte in indent { byte == (indent + before + comment)[at] }
-  prove every at, byte in comment {
-    byte == (indent + before + comment)[indent.size + before.size + at]
-  }
 }
 
 pub proof fn count_is_numeral(count: Int) {
   require 0 <= count < 1 << 64
   claim is_numeral(signed_decimal(count))
-
-  decimal_back(count)
 }
 
 pub proof fn counts_are_numerals(first: Int, separator: u8, second: Int) {
   require 0 <= first < 1 << 64, 0 <= second < 1 << 64, separator is '.' | '/'
   claim is_two_numerals(signed_decimal(first) + [separator] + signed_decimal(second), separator)
-
-  count_is_numeral(first)
-  count_is_numeral(second)
-  numeral_is_digits(signed_decimal(first))
-  cut_join(signed_decimal(first), separator, signed_decimal(second))
 }

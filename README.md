@@ -81,23 +81,39 @@ going for a first run is `W+x`.
 
 ## What's proved, and what's tested
 
-Once a book has been read, these are proved of every correction and replay that isn't refused:
+These are proved of the whole book, for every correction and replay that isn't refused:
 
-- The replay's total is the batters' runs plus the extras, and is the sum of all the results.
-- A correction replaces one result, and never a certain one. Every other result, every comment and
-  everything marked as certain stays on its line.
+- **Nothing of yours is lost.** A correction replaces the one result that you named, and never a
+  certain one. Every other result, every comment, indent, tab and line ending, and everything marked
+  as certain stays on its line.
+- **Every derived name and figure is right,** on deliveries and on `=` lines. A score is the sum of
+  the results so far, with their count of wickets. A ball's number counts just the legal balls. A
+  batter's figure is the runs off the bat on the deliveries that have that name.
+- **The strike follows the laws.** The batters swap after odd runs and after every sixth legal ball,
+  the next in the order replaces one who leaves, and nobody is at both ends. A batter whom you saw
+  gets that ball's runs, and the replay goes on from there.
+- **The replay's total** is the extras plus the runs of the batters in the batting order.
+- **Each disagreement is found.** The report is made from a list of exactly those names and figures
+  that weren't the replay's, with both values, and whether each was certain. Once the report has
+  been printed, the exit code is 1 if any was, and 0 if not.
+- **The saved text is that book.** Reading keeps every character, the text that's handed over to be
+  saved is the revised book's, and reading it again gives the same book. The replay always uses what
+  a result's text is read as.
 
-These are proved of the step that replays one delivery:
+It's also proved that a dry run doesn't save the file, and that the correction and the replay are
+refused only if you didn't name exactly one delivery, its result is certain, or there's a delivery
+after the side is all out.
 
-- Its runs off the bat go to the batter named on it: the one that you saw, or else the one on strike.
-  Its score is the replay's, unless it's certain.
-- It finds a contradiction exactly when its certain number, batter or score isn't the replay's.
-- The batters swap after odd runs and after every sixth legal ball, and nobody is at both ends.
+The proofs rely on Stet's libraries, and say nothing of a run that panics or runs out of memory. A
+sum that overflowed would stop the run before it saved, and that's checked at run time. To judge the
+proofs, read the rules in src/laws.stet, and the two checks on those rules in src/harm.stet.
 
-It's also proved that a dry run doesn't save the file.
+These are only tested:
 
-These are only tested: reading and writing the file's text and the notation, what's refused, finding
-the ball that you named, spelling out ball numbers and scores, counting wickets, who comes in next,
-the figures on `=` lines, the report and the exit codes. Whole corrected books are compared with a
-separate model of the laws. Simulated crashes, power cuts and simultaneous runs test that a
-correction is saved in full or not at all.
+- What the notation for a result means, and reading the command line.
+- That a line which you typed is read as you meant it, or else refused, and the messages for that.
+- How many spaces follow a rewritten cell.
+- Putting the report into words. Whole corrected books and their reports are compared with a
+  separate model of the laws.
+- That a correction is saved in full or not at all, under simulated crashes, power cuts and
+  simultaneous runs.

@@ -44,6 +44,8 @@ pub data Problem { line_number: Int? = none, message: Text }
 
 pub fn parse(text: Str) -> Book {
   claim if succeeds { text_of(result.lines) == text and result.is_well_formed() }
+
+  // A well-formed book is read back from its text.
   claim every written: Book {
     if written.is_well_formed() and text_of(written.lines) == text {
       succeeds and result == written

@@ -176,6 +176,15 @@ test "a file that can't be used is refused and left alone" with scenarios {
   })
 }
 
+test "a delivery that a stray line break hides in a comment stops the run" with scenarios {
+  typed = "batters: A, B\n0.1 A 2 2/0 # tight\r0.2 A 3 5/0\n0.3 B 1 6/0\n= total 6/0\n"
+  with_book(typed, () => {
+    expect run_command("correct book 0.1 4")
+      == refused("book:2: has a line break that isn't LF or CR LF; delete it and type it again")
+    expect read_file("book") == typed
+  })
+}
+
 test "whatever fails, the file is the old one or the new one" with scenarios {
   with_book("batters: A, B\n? ? 1 ?\n", () => check_all_or_nothing("replay book"))
 }

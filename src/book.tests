@@ -28,6 +28,32 @@ test "a damaged book is either refused or kept exactly" (position: u16, inserted
   expect book.typed() == text
 }
 
+// All that Unicode counts as the end of a line, and so all that an editor may show as one.
+const line_endings = ["\n", "\r\n", "\r", "\u{b}", "\u{c}", "\u{85}", "\u{2028}", "\u{2029}"]
+
+// All that a book says, apart from its layout and its comments.
+fn Book.substance(self) -> (List<Text>, List<Text>) {
+  scored = @lines.filter(line => line.entry is not :verbatim(_))
+  (@order, scored.map(line => copy line.typed().cut('#').0.trim()))
+}
+
+test "however a line ends, the next is read as a line of its own, or the book is refused" {
+  order = "batters: A, B"
+  above = each(order, "{order},", "{order}\n", "{order}\n0.1 A 1 1/0", "{order}\n= A 0")
+    + each("", " ", " # a remark")
+  for below in ["", "# tea", "? ? 4 ?", "  ? B! 4 ? # four", "= total 9/0!"] {
+    for ending in line_endings {
+      read = parse("{above}{ending}{below}\n") catch _ { continue }
+      expect read.substance() == parse("{above}\n{below}\n").substance()
+    }
+  }
+}
+
+test "a line break with nothing after it in a comment hides nothing, so it's kept" {
+  text = "batters: A, B # won the toss{each(line_endings)} \r\n? ? 1 ? # last\r"
+  expect parse(text).typed() == text
+}
+
 test "a mistake in the batting order" {
   missing = "expected the batting order first, as in: batters: Asha, Ben, Cal"
   expect refusal(each("", "# rained off\n")) == "0: {missing}"

@@ -33,6 +33,8 @@
 - The side is all out when a wicket falls with nobody waiting. A delivery after that is refused, even
   if a correction caused it.
 - A line that can't be read stops the run, with its number, and nothing is saved.
+- A line break of another kind, such as a lone CR or U+2028, is refused inside a comment or the
+  batting order, where it could hide a delivery.
 - Names have to match the batting order exactly. They may have spaces, but no `,`, `#` or `!`, and
   can't be `?`, `extras` or `total`. Results may be in either case.
 - `2nb` is refused, since scorers use it for different things. Write `nb+1`, `nb+2` or `nb+1b`.

@@ -55,7 +55,7 @@ printed.
 
 ## The file
 
-A file is UTF-8 text, and holds one innings.
+A file is UTF-8 text whose lines end with LF or CR LF, and it holds one innings.
 
 - `batters:` comes first, and gives the batting order. The first name faces the first ball.
 - A delivery is a ball's number, the batter, the result, and the score after it as runs/wickets.

@@ -2,6 +2,7 @@
 // the text that it was read from.
 part well_formed, reading_back, rewriting
 
+import unicode
 import ./cell { Cell }
 import ./innings { BattingOrder }
 import ./layout { cell_text, delivery_text, entry_text, line_text, text_of }
@@ -73,6 +74,7 @@ pub fn parse(text: Str) -> Book {
 
     invariant text_of(lines) == typed_lines[..index].flat_map(typed => typed.bytes)
     invariant lines.map(line_text) == typed_lines[..index].map(typed => typed.bytes)
+    invariant every line in lines { not hides_a_line(line.comment) }
     invariant (order is not none) == lines.any(gives_order)
     invariant if order is some(names) { are_names(names) }
     invariant every at, line in lines {
@@ -85,6 +87,7 @@ pub fn parse(text: Str) -> Book {
     }
 
     (indent, body, comment) = split_line(typed)
+    if hides_a_line(comment) { fail stray_line_break(index + 1) }
     entry = parse_entry(body, edit order) catch problem {
       fail Problem { line_number: index + 1, message: problem.message }
     }
@@ -137,6 +140,14 @@ fn split_line(typed: Str) -> (Str, Str, Str) {
   rest = typed.trim_prefix(byte_order_mark).trim_start()
   body_size = rest.find('#') else rest.trim_end().size
   (typed[..typed.size - rest.size], rest[..body_size], rest[body_size..])
+}
+
+// A comment takes any text, so it would swallow a delivery that an editor shows on the next line.
+fn hides_a_line(comment: Str) -> Bool { has_line_break(unicode.trim(comment)) }
+
+// Only LF ends a line of the book, but an editor may show any of these as doing so.
+fn has_line_break(text: Str) -> Bool {
+  text.chars.any(char => char is '\r' | '\u{b}' | '\u{c}' | '\u{85}' | '\u{2028}' | '\u{2029}')
 }
 
 // `order` is the batting order, once a line has given it.
@@ -203,6 +214,7 @@ fn parse_order(body: Str) -> BattingOrder {
     names.push(name)
   }
 
+  if has_line_break(body.trim()) { fail stray_line_break() }
   BattingOrder.of(names) else fail problem("the batting order needs at least two names")
 }
 
@@ -332,6 +344,13 @@ fn split_last_cell(text: Str) -> (Str, Cell) {
 fn is_separator(byte: u8) -> Bool { byte is ' ' | '\t' }
 
 fn problem(message: Str) -> Problem { Problem { message } }
+
+fn stray_line_break(line_number: Int? = none) -> Problem {
+  Problem {
+    line_number,
+    message: "has a line break that isn't LF or CR LF; delete it and type it again",
+  }
+}
 
 fn missing_order() -> Problem {
   problem("expected the batting order first, as in: {order_heading} Asha, Ben, Cal")

@@ -7,6 +7,7 @@ pub spec fn Book.is_well_formed(self) -> Bool {
     and are_lines(@lines.map(line_text))
     and every at, line in @lines {
       is_framed(line.indent, entry_text(line.entry), line.comment)
+        and not hides_a_line(line.comment)
         and is_entry(line.entry, @order, @lines[..at].any(gives_order))
     }
 }

@@ -80,6 +80,19 @@ fn revise_file(path: Path, correction: Correction?, is_dry_run: Bool) -> Revisio
   claim io.update.calls.size <= 1
   claim never uses files except [files.read, io.update]
 
+  // What's returned is the revision of what the file held, in a dry run as in a real one.
+  claim if succeeds and is_dry_run {
+    any io.read(source, _) returned held {
+      source == path and identical(result, revise(held, correction))
+    }
+  }
+
+  claim if succeeds { last revise returned revised and identical(result, revised) }
+  claim before revise(_, given) { given == correction and not io.update returned _ }
+
+  // It has no reason of its own to refuse.
+  claim if fails { io.read failed _ or io.update failed _ or revise failed _ }
+
   if is_dry_run { return revise(io.read(path), correction) }
 
   // Two runs on one file take turns here, so neither loses the other's work.
@@ -105,6 +118,13 @@ fn revise_file(path: Path, correction: Correction?, is_dry_run: Bool) -> Revisio
 fn revise(contents: [u8], correction: Correction?) -> Revision {
   claim if succeeds {
     contents.utf8() is some(text) and identical(result, Revision(book.parse(text), correction))
+  }
+
+  // Nothing is refused here that could be read and revised.
+  claim if contents.utf8() is some(text)
+      and book.parse(text) returns original
+      and Revision(original, correction) returns _ {
+    succeeds
   }
 
   // The text that's saved reads back as the book that was replayed.

@@ -1,6 +1,7 @@
 // Finds the delivery that the scorer means, and replaces its result.
 import ./book { Book, Delivery, Line, Problem }
 import ./cell { Cell }
+import ./layout { cell_text }
 import ./outcome { Outcome }
 
 const line_prefix = "line:"
@@ -19,6 +20,16 @@ pub type Correction {
 pub data Corrected { index: Size, before: Text, after: Text }
 
 pub fn Correction.new(place: Str, typed_result: Str) -> Correction {
+  // It has the result that was typed, with its mark, and the place that was named.
+  claim if succeeds { cell_text(result.result) == typed_result }
+  claim if succeeds and not place.starts_with("line:") {
+    result.place is :ball(ball) and ball == place
+  }
+
+  claim every number: Size {
+    if succeeds and place == "line:" + signed_decimal(number) { result.place == :line(number) }
+  }
+
   result = Cell(typed_result)
   Correction { place: parse_place(place), result, outcome: book.parse_result(result) }
 }

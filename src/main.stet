@@ -25,10 +25,25 @@ const exit_contradicted: u8 = 1
 const exit_refused: u8 = 2
 const exit_report_lost: u8 = 3
 
-// There's no other way to a file, so the claims on that function cover every command.
+// There's no other way to a file, so the claims on these functions cover every command.
 claim never uses files except [revise_file]
+claim never uses revise_file except [run]
 
 fn main() -> u8 {
+  // The command that was typed is carried out once, and its exit code is the program's.
+  claim before run(file, correction, is_dry_run) {
+    any cli.read<Options>(_, _, _, _, _) returned options {
+      is_dry_run == options.dry_run and match options.command {
+        :replay(named) => file == named and correction is none
+        :correct(named, ball, typed) => file == named and correction == Correction(ball, typed)
+      }
+    }
+  }
+
+  claim run.calls.size <= 1
+  claim every run returned exit_code { result == exit_code }
+  claim run called or cli.read<Options> failed _ or (Correction.new failed _ and result == 2)
+
   options = cli.read<Options>("scorebook") catch e { return cli.report(e) }
   match options.command {
     :replay(file) => run(file, none, options.dry_run)
@@ -41,8 +56,17 @@ fn main() -> u8 {
 
 fn run(file: cli.File, correction: Correction?, is_dry_run: Bool) -> u8 {
   claim revise_file.calls.size == 1
-  claim before revise_file(_, given, is_dry) { given == correction and is_dry == is_dry_run }
+  claim before revise_file(path, given, is_dry) {
+    path == file.path() and given == correction and is_dry == is_dry_run
+  }
+
   claim if revise_file failed _ { result == 2 }
+
+  // The whole report is printed.
+  claim after revise_file returned revised {
+    io.write_stdout failed _
+      or (io.printed() is some(printed) and printed.starts_with(report.describe(revised)))
+  }
 
   // A script can tell from the exit code alone whether the revised book has a contradiction.
   claim every revise_file returned revised {

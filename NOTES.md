@@ -7,6 +7,15 @@
   up to close the gap.
 - **SPEC.md gives no file format, and doesn't mention wickets.** The format is our own. It has a
   batting order and wickets, since nobody can tell who faced the later balls without them.
+- **Who makes way for a batter who was seen, but whom the replay had out or still waiting?** The
+  replay's striker does, and so may stop batting without being out. That's right when a correction
+  has changed who was out, but not when a wicket is missing from the book. It's reported as a
+  contradiction. The alternative is to refuse the book.
+- **Can a penalty or a retirement come between two balls?** Every result is a delivery, so `5p` or
+  `R` on a line of its own counts toward the six. Join it to the ball before, as in `1+5p` or `.+R`.
+  The alternative is a kind of line that isn't a delivery.
+- **Does the innings end if a batter retires with nobody waiting?** Here that batter bats on. The
+  alternative is to refuse any later delivery, as when the side is all out.
 
 ## Rules that must always hold
 1. The team's total is the batters' runs plus the extras, and no run is lost or counted twice.

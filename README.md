@@ -90,7 +90,7 @@ These are proved of the whole book, for every correction and replay that isn't r
   the results so far, with their count of wickets. A ball's number counts just the legal balls. A
   batter's figure is the runs off the bat on the deliveries that have that name.
 - **The strike follows the laws.** The batters swap after odd runs and after every sixth legal ball,
-  the next in the order replaces one who leaves, and nobody is at both ends. A batter whom you saw
+  the next who's waiting replaces one who leaves, and nobody is at both ends. A batter whom you saw
   gets that ball's runs, and the replay goes on from there.
 - **The replay's total** is the extras plus the runs of the batters in the batting order.
 - **Each disagreement is found.** The report is made from a list of exactly those names and figures
@@ -100,9 +100,10 @@ These are proved of the whole book, for every correction and replay that isn't r
   saved is the revised book's, and reading it again gives the same book. The replay always uses what
   a result's text is read as.
 
-It's also proved that a dry run doesn't save the file, and that the correction and the replay are
-refused only if you didn't name exactly one delivery, its result is certain, or there's a delivery
-after the side is all out.
+It's also proved that the file, ball and result on the command line are the ones that are used, and
+that a dry run works out the same correction without saving it. Once the command line and the book
+have been read, a run is refused only if you didn't name exactly one delivery, its result is
+certain, there's a delivery after the side is all out, or the file can't be saved.
 
 The proofs rely on Stet's libraries, and say nothing of a run that panics or runs out of memory. A
 sum that overflowed would stop the run before it saved, and that's checked at run time. To judge the
@@ -110,10 +111,10 @@ proofs, read the rules in src/laws.stet, and the two checks on those rules in sr
 
 These are only tested:
 
-- What the notation for a result means, and reading the command line.
+- What the notation for a result means, and which command lines are accepted.
 - That a line which you typed is read as you meant it, or else refused, and the messages for that.
 - How many spaces follow a rewritten cell.
-- Putting the report into words. Whole corrected books and their reports are compared with a
-  separate model of the laws.
+- Putting the report into words, with the old result that it quotes. Whole corrected books and their
+  reports are compared with a separate model of the laws.
 - That a correction is saved in full or not at all, under simulated crashes, power cuts and
   simultaneous runs.

@@ -208,9 +208,12 @@ fn parse_order(body: Str) -> BattingOrder {
 
   var names = List<Text>()
   for typed in body[order_heading.size..].split(',') {
+    invariant if is_plain(body) { are_names(names) }
+
     name = typed.trim()
     if not is_name(name) { fail problem("\"{name}\" can't be a batter's name") }
     if names.has(name) { fail problem("{name} is in the batting order twice") }
+    prove if is_plain(body) { is_name_text(name) }
     names.push(name)
   }
 

@@ -122,6 +122,51 @@ test "a wide moves the end of the over, and correcting it back restores the book
   })
 }
 
+test "a retirement between balls doesn't end the over early" with scenarios {
+  typed = """
+    batters: Asha, Ben, Cal
+    0.1 Asha 4 4/0
+    0.2 Asha R 4/0 # retired hurt
+    0.2 Cal . 4/0
+    0.3 Cal . 4/0
+    0.4 Cal . 4/0
+    0.5 Cal . 4/0
+    0.6 Cal 4 8/0
+    1.1 Ben 2 10/0
+
+    """
+  with_book(typed, () => {
+    expect run_command("replay book")
+      == CommandResult { stdout: "Asha 4 + Ben 2 + Cal 4 + extras 0 = 10/0\n" }
+    expect read_file("book") == typed
+  })
+}
+
+test "a penalty between balls doesn't end the over early" with scenarios {
+  typed = """
+    batters: Asha, Ben, Cal
+    0.1 Asha 4 4/0
+    0.2 Asha . 4/0
+    0.3 Asha . 4/0
+    0.4 Asha . 4/0
+    0.5 Asha . 4/0
+    ? ? 5p ? # ball tampering
+    0.6 Asha 4 13/0
+    1.1 Ben 2 15/0
+
+    """
+  report = """
+    Rewritten:
+      line 7: ball ? -> 0.6, batter ? -> Asha, score ? -> 9/0
+    Asha 8 + Ben 2 + Cal 0 + extras 5 = 15/0
+
+    """
+  with_book(typed, () => {
+    expect run_command("replay book") == CommandResult { stdout: report }
+    expect read_file("book") == typed.replace("? ? 5p ?", "0.6 Asha 5p 9/0")
+  })
+}
+
 test "a correction that's refused changes nothing" with scenarios {
   with_book(over, () => {
     expect run_command("correct book 9.1 1") == refused("book: there's no ball 9.1")

@@ -25,6 +25,21 @@ pub proof fn strike_follows_the_runs(replayed: Replay, typed: [Line], first: Int
   nobody_is_in_two_places(replayed.book.order, lines[..first])
 }
 
+// An over ends after six legal balls that were really bowled, whatever is written between them.
+// This goes by the results as she typed them, and not by what the program took them for.
+pub proof fn an_over_has_six_balls(replayed: Replay, typed: [Line], at: Int) {
+  require replayed.follows_laws(typed), 0 <= at < typed.size
+
+  spec lines = replayed.book.lines
+  claim if lines[at].entry is :delivery(Delivery { ball, .. }) and not ball.is_certain {
+    ball.text == laws.spell_ball(lines[..at].count(is_one_of_the_six))
+  }
+}
+
+spec fn is_one_of_the_six(line: Line) -> Bool {
+  line.entry is :delivery(delivery) and laws.counts_toward_six(delivery.result.text)
+}
+
 // No runs go to a name outside the batting order, so the report's last line adds up.
 pub proof fn the_team_adds_up(replayed: Replay, typed: [Line]) {
   require replayed.follows_laws(typed), only_sees_team(replayed.book.order, replayed.book.lines)

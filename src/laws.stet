@@ -92,6 +92,22 @@ pub spec fn is_legal_ball(line: Line) -> Bool {
   line.entry is :delivery(delivery) and delivery.outcome.call == :legal
 }
 
+// Whether a result, as it's typed, is a ball that was bowled and was neither a wide nor a no-ball.
+pub spec fn counts_toward_six(result: Str) -> Bool {
+  not is_between_balls(result)
+    and every part in result.lower_ascii().bytes.parts('+') { not is_illegal_call(part) }
+}
+
+pub spec fn is_between_balls(result: Str) -> Bool {
+  every part in result.lower_ascii().bytes.parts('+') { is_penalty_or_retirement(part) }
+}
+
+pub spec fn is_illegal_call(part: [u8]) -> Bool { part == "nb" or part.ends_with("wd") }
+
+pub spec fn is_penalty_or_retirement(part: [u8]) -> Bool {
+  part.ends_with("p") or part == "r" or part == "rn"
+}
+
 pub spec fn takes_wicket(line: Line) -> Bool {
   line.entry is :delivery(delivery) and is_wicket(delivery.outcome)
 }

@@ -1,4 +1,5 @@
 // What happened on one delivery, and the scorer's notation for it, such as `4`, `2wd` or `nb+1+W`.
+import ./laws
 
 // Cricket has no limit on the runs from one ball. This one only keeps an innings' sums in an Int.
 pub type Runs = Int where 0 <= it <= 4_294_967_295
@@ -40,6 +41,7 @@ type PartKind = call | runs | penalty | crossing | departure
 pub fn parse(notation: Str) -> Outcome? {
   // So a result can't run into the next column or into a comment.
   claim if result is not none { is_notation(notation) }
+  claim if result is some(parsed) { (parsed.call == :legal) == laws.counts_toward_six(notation) }
 
   lowered = notation.lower_ascii()
   var outcome = Outcome {}, kinds = Set<PartKind>()

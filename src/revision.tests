@@ -18,7 +18,7 @@ table Ball | typed: Str | bat: Int | extras: Int | ran: Int | counts: Bool | lea
   one_short    | "1+x"    | 1 | 0 | 2 | true  | none | false
   bye          | "b"      | 0 | 1 | 1 | true  | none | false
   leg_byes     | "2lb"    | 0 | 2 | 2 | true  | none | false
-  helmet       | "5p"     | 0 | 5 | 0 | true  | none | false
+  helmet       | ".+5p"   | 0 | 5 | 0 | true  | none | false
   wide         | "wd"     | 0 | 1 | 0 | false | none | false
   two_wides    | "2wd"    | 0 | 2 | 1 | false | none | false
   no_ball      | "nb"     | 0 | 1 | 0 | false | none | false
@@ -27,6 +27,11 @@ table Ball | typed: Str | bat: Int | extras: Int | ran: Int | counts: Bool | lea
   stumped_wide | "wd+W"   | 0 | 1 | 0 | false | 0    | true
   run_out      | "1+Wn+x" | 1 | 0 | 2 | true  | 1    | true
   retires      | "1+R"    | 1 | 0 | 1 | true  | 0    | false
+  hit_and_hurt | ".+R"    | 0 | 0 | 0 | true  | 0    | false
+  penalty      | "5p"     | 0 | 5 | 0 | false | none | false
+  goes_off     | "R"      | 0 | 0 | 0 | false | 0    | false
+  partner_off  | "Rn"     | 0 | 0 | 0 | false | 1    | false
+  penalty_off  | "rn+5P"  | 0 | 5 | 0 | false | 1    | false
 }
 
 type Player = Int where 0 <= it < 6

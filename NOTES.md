@@ -11,9 +11,6 @@
   replay's striker does, and so may stop batting without being out. That's right when a correction
   has changed who was out, but not when a wicket is missing from the book. It's reported as a
   contradiction. The alternative is to refuse the book.
-- **Can a penalty or a retirement come between two balls?** Every result is a delivery, so `5p` or
-  `R` on a line of its own counts toward the six. Join it to the ball before, as in `1+5p` or `.+R`.
-  The alternative is a kind of line that isn't a delivery.
 - **Does the innings end if a batter retires with nobody waiting?** Here that batter bats on. The
   alternative is to refuse any later delivery, as when the side is all out.
 
@@ -22,8 +19,9 @@
 2. Nothing that I marked as certain is ever overwritten, and I'm told wherever the replay disagrees
    with it.
 3. If I saw who faced a ball, that batter gets its runs, and the replay goes on from there.
-4. The batters change ends after odd runs and after every sixth legal ball. A wide or a no-ball
-   doesn't count toward the six.
+4. The batters change ends after odd runs and after each over. An over ends after six legal balls
+   that were really bowled, whatever is written between them. So a wide, a no-ball, and a penalty or
+   a retirement between balls don't count toward the six.
 5. Every comment stays with its delivery, word for word.
 6. No result changes but the one that I corrected.
 7. My file is either corrected in full or left as it was.
@@ -38,6 +36,9 @@
   out or still waiting. The count of wickets doesn't change.
 - A new batter takes the place of the one who left, so faces the next ball after a plain `W`, unless
   the over has ended.
+- A line between balls is treated as a wide's is, but adds no extra beyond its penalty. So after 0.6
+  it's numbered 1.1, a batter who's seen on it gets the strike, and it's refused once the side is all
+  out.
 - A batter who retires goes to the end of the batting order, and bats on if nobody is waiting.
 - The side is all out when a wicket falls with nobody waiting. A delivery after that is refused, even
   if a correction caused it.

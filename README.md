@@ -46,8 +46,9 @@ The two was really a single:
       line 7: you saw batter Asha, but the replay has Ben
     Asha 2 + Ben 4 + Cal 0 + extras 1 = 7/1
 
-BALL is the number that the file has now. A wide or a no-ball shares its number with the next
-delivery, so name one of those by its line, as in `scorebook correct match.txt line:6 2wd`.
+BALL is the number that the file has now. A wide, a no-ball or a line between balls shares its number
+with the next ball, so name one of those by its line, as in
+`scorebook correct match.txt line:6 2wd`.
 
 The exit code is 0 if all agrees, 1 if there are contradictions (the file is still rewritten), 2 if
 the command was refused or the file couldn't be read or saved, and 3 if the report couldn't be
@@ -78,6 +79,27 @@ A file is UTF-8 text whose lines end with LF or CR LF, and it holds one innings.
 
 Join parts with `+`, as in `nb+4`, `nb+2b` or `wd+W`. A striker who's run out at the far end while
 going for a first run is `W+x`.
+
+### Penalties and retirements
+
+A result with no part but a penalty, a retirement or both, such as `5p`, `R`, `Rn` or `5p+R`,
+happened between balls. It doesn't count toward the six, and the batters don't change ends. Its line
+has the next ball's number, and the batter who was due to face that ball. `R` retires that batter
+and `Rn` the other, and the new batter takes the same end.
+
+Any other part makes it a ball, as in `.+R`, `1+Rn` or `5p+W`. So a penalty on a ball that counts,
+as when it hits a helmet, is `.+5p`.
+
+    batters: Asha, Ben, Cal
+    0.1  Asha  4     4/0
+    0.2  Asha  R     4/0   # between balls: retired hurt
+    0.2  Cal   5p    9/0   # between balls: ball tampering
+    0.2  Cal   .+5p  14/0  # a ball, which hit the helmet
+    0.3  Cal   .+R   14/0  # a ball, after which Cal retired
+    0.4  Asha  1     15/0
+
+In all else, a line between balls is a delivery, as a wide is. `correct` can turn one into a ball,
+or a ball into one.
 
 ## What's proved, and what's tested
 

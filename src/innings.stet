@@ -62,8 +62,8 @@ pub fn Innings.score(self) -> Text {
   "{@total}/{@wickets}"
 }
 
-// The number of the next delivery, from 0.1 to 0.6 in the first over. A wide or a no-ball has the
-// same number as the delivery after it.
+// The number of the next delivery, from 0.1 to 0.6 in the first over. One that doesn't count toward
+// the six has the same number as the delivery after it.
 pub fn Innings.next_ball(self) -> Text {
   claim result == laws.spell_ball(@legal_balls)
 
@@ -88,7 +88,7 @@ pub fn Innings.give_strike(edit self, batter: Str) {
   @striker = batter
 }
 
-// Bowls one delivery to the striker.
+// Bowls one delivery to the striker, or plays out what happened between balls.
 pub fn Innings.play(edit self, outcome: Outcome) {
   require not @is_all_out
 
@@ -99,7 +99,10 @@ pub fn Innings.play(edit self, outcome: Outcome) {
   }
 
   claim @extras
-    == old @extras + outcome.byes + outcome.penalty + if outcome.call == :legal { 0 } else { 1 }
+    == old @extras
+      + outcome.byes
+      + outcome.penalty
+      + if outcome.call is :wide | :no_ball { 1 } else { 0 }
 
   claim @legal_balls == old @legal_balls + if outcome.call == :legal { 1 } else { 0 }
 

@@ -30,6 +30,20 @@ test "wides and no-balls don't count toward the six" {
   expect after(". . . . . . wd").striker == "Ben"
 }
 
+test "nor does what happens between balls, which never ends an over" {
+  between = each("5p", "R", "Rn", "5p+R")
+  expect after(". . . . . {between} {between}").next_ball() == "0.6"
+  expect after(". . . . . . {between}").next_ball() == "1.1"
+}
+
+test "nobody changes ends between balls, and a new batter takes the same end" {
+  expect after(". . . . . 5p").places() == "Asha Ben Cal Dev"
+  expect after(". . . . . R").places() == "Cal Ben Dev Asha"
+  expect after(". . . . . . 5p").places() == "Ben Asha Cal Dev"
+  expect after(". . . . . . R").places() == "Cal Asha Dev Ben"
+  expect after(". . . . . . Rn").places() == "Ben Cal Dev Asha"
+}
+
 test "runs go to the batter who faced the ball, or else to extras" {
   innings = after("1 nb+4 2lb 3wd 5p W")
   expect (innings.runs_of("Asha"), innings.runs_of("Ben"), innings.extras) == (1, 4, 11)

@@ -85,7 +85,7 @@ pub spec fn runs_scored(line: Line) -> Int {
 
 pub spec fn extras_on(line: Line) -> Int {
   :delivery(Delivery { outcome, .. }) = line.entry else return 0
-  outcome.byes + outcome.penalty + if outcome.call == :legal { 0 } else { 1 }
+  outcome.byes + outcome.penalty + if outcome.call is :wide | :no_ball { 1 } else { 0 }
 }
 
 pub spec fn is_legal_ball(line: Line) -> Bool {

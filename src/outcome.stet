@@ -1,11 +1,12 @@
 // What happened on one delivery, and the scorer's notation for it, such as `4`, `2wd` or `nb+1+W`.
+// A penalty or a retirement between balls is scored as a delivery too, though nothing was bowled.
 import ./laws
 
 // Cricket has no limit on the runs from one ball. This one only keeps an innings' sums in an Int.
 pub type Runs = Int where 0 <= it <= 4_294_967_295
 
-// The umpire's call.
-pub type Call = legal | wide | no_ball
+// The umpire's call, or that there was no ball to call. Only a legal ball counts toward the six.
+pub type Call = legal | wide | no_ball | between_balls
 
 // A batter's innings ends or is suspended. `striker` means the one who faced the ball.
 pub table Departure   | notation: Str | is_wicket: Bool | is_striker: Bool {
@@ -26,7 +27,7 @@ pub data Outcome {
 
 // The runs that are credited to no batter. A wide or a no-ball is worth one by itself.
 pub fn Outcome.extras(self) -> Int {
-  for_call = if @call == :legal { 0 } else { 1 }
+  for_call = if @call is :wide | :no_ball { 1 } else { 0 }
   for_call + @byes + @penalty
 }
 
@@ -48,14 +49,30 @@ pub fn parse(notation: Str) -> Outcome? {
   proof parts_are_notation(lowered)
   for part in lowered.split('+') {
     invariant if every part in _rest.remaining() { is_notation(part) } { is_notation(lowered) }
+    invariant outcome.departure is none or kinds.has(:departure)
+    invariant laws.is_between_balls(notation)
+      == (not outcome.needs_a_ball(kinds)
+        and every part in _rest.remaining() { laws.is_penalty_or_retirement(part) })
+    invariant (every part in lowered.bytes.parts('+') { not laws.is_illegal_call(part) })
+      == (outcome.call == :legal
+        and every part in _rest.remaining() { not laws.is_illegal_call(part) })
 
-    for kind in try outcome.add_part(part) {
-      if kinds.has(kind) { return none }
-      kinds.add(kind)
-    }
+    taken = try outcome.add_part(part)
+    if taken.any(kind => kinds.has(kind)) { return none }
+    kinds.extend(taken)
   }
 
+  if not outcome.needs_a_ball(kinds) { outcome.call = :between_balls }
   outcome
+}
+
+// Only a penalty or a retirement can happen without a ball. This takes the kinds of the parts that
+// were typed, since the `.` in `.+5p` leaves no mark on the outcome.
+fn Outcome.needs_a_ball(self, kinds: Set<PartKind>) -> Bool {
+  kinds.has(:call)
+    or kinds.has(:runs)
+    or kinds.has(:crossing)
+    or (@departure is some(departure) and departure.is_wicket)
 }
 
 // Returns the kinds that the part takes up, or none if it isn't a part.

@@ -6,12 +6,12 @@ test "each part of the notation" {
   expect parse(each("wd", "1wd")) == Outcome { call: :wide }
   expect parse("5wd") == Outcome { call: :wide, byes: 4 }
   expect parse("nb") == Outcome { call: :no_ball }
-  expect parse("5p") == Outcome { penalty: 5 }
+  expect parse("5p") == Outcome { call: :between_balls, penalty: 5 }
   expect parse("x") == Outcome { crossed: true }
   expect parse("W") == Outcome { departure: :striker_out }
   expect parse("Wn") == Outcome { departure: :non_striker_out }
-  expect parse("R") == Outcome { departure: :striker_retires }
-  expect parse("Rn") == Outcome { departure: :non_striker_retires }
+  expect parse("R") == Outcome { call: :between_balls, departure: :striker_retires }
+  expect parse("Rn") == Outcome { call: :between_balls, departure: :non_striker_retires }
 }
 
 test "parts combine in any order" {
@@ -19,6 +19,16 @@ test "parts combine in any order" {
   expect parse("nb+2lb") == Outcome { call: :no_ball, byes: 2 }
   expect parse("wd+W") == Outcome { call: :wide, departure: :striker_out }
   expect parse("1+Wn+x") == Outcome { off_bat: 1, crossed: true, departure: :non_striker_out }
+}
+
+test "a penalty, a retirement or both happened between balls" {
+  expect parse(each("0p", "5P", "r", "RN", "5p+R", "r+5P", "Rn+5p"))?.call == :between_balls
+}
+
+test "any other part makes it a ball" {
+  expect parse(each(".+5p", "0+5p", ".+R", "1+Rn", "R+x", "5p+W", "0b+R"))?.call == :legal
+  expect parse("5p+wd")?.call == :wide
+  expect parse("nb+R")?.call == :no_ball
 }
 
 test "what isn't a result is refused" {
@@ -57,6 +67,7 @@ test "extras, and whether the batters change ends" {
 }
 
 // README.md's table, with what each part takes up: the Call, Runs, Penalty, crossing or Departure.
+// `meaning` is what the part means on a ball that was bowled.
 table Part        | typed: Str | takes: Str | meaning: Outcome {
   dot             | "."        | "R"        | Outcome {}
   nought          | "0"        | "R"        | Outcome {}
@@ -78,8 +89,10 @@ fn combined(parts: [Part]) -> Outcome? {
   taken = parts.map(part => part.takes).join("")
   if taken.chars.any(kind => taken.count("{kind}") > 1) { return none }
   meanings = parts.map(part => part.meaning)
+  is_between_balls = parts.all(part => part is :penalty | :retires | :partner_retires)
+  call = meanings.first_where(each => each.call != :legal)?.call else :legal
   Outcome {
-    call: meanings.first_where(each => each.call != :legal)?.call else :legal,
+    call: if is_between_balls { :between_balls } else { call },
     off_bat: meanings.sum(each => each.off_bat),
     byes: meanings.sum(each => each.byes),
     penalty: meanings.sum(each => each.penalty),
@@ -92,7 +105,7 @@ fn check_parts(parts: [Part]) {
   expect parse(parts.map(part => part.typed).join("+")) == combined(parts)
 }
 
-test "any two or three parts mean what they do alone, unless they clash" {
+test "any two or three parts each keep their meaning, unless they clash" {
   for first in Part.all {
     for second in Part.all {
       check_parts([first, second])

@@ -114,6 +114,9 @@ These are proved of the whole book, for every correction and replay that isn't r
 - **The strike follows the laws.** The batters swap after odd runs and after every sixth legal ball,
   the next who's waiting replaces one who leaves, and nobody is at both ends. A batter whom you saw
   gets that ball's runs, and the replay goes on from there.
+- **An over has six legal balls that were really bowled,** going by the results as you typed them. A
+  line between balls isn't one of them. It adds nothing to the score but its penalty, and a batter
+  who doesn't retire on it stays at the same end, unless you saw the other one on strike there.
 - **The replay's total** is the extras plus the runs of the batters in the batting order.
 - **Each disagreement is found.** The report is made from a list of exactly those names and figures
   that weren't the replay's, with both values, and whether each was certain. Once the report has
@@ -129,11 +132,12 @@ certain, there's a delivery after the side is all out, or the file can't be save
 
 The proofs rely on Stet's libraries, and say nothing of a run that panics or runs out of memory. A
 sum that overflowed would stop the run before it saved, and that's checked at run time. To judge the
-proofs, read the rules in src/laws.stet, and the two checks on those rules in src/harm.stet.
+proofs, read the rules in src/laws.stet, and the checks on those rules in src/harm.stet.
 
 These are only tested:
 
-- What the notation for a result means, and which command lines are accepted.
+- What the notation for a result means, apart from which results count toward the six or are between
+  balls, and which command lines are accepted.
 - That a line which you typed is read as you meant it, or else refused, and the messages for that.
 - How many spaces follow a rewritten cell.
 - Putting the report into words, with the old result that it quotes. Whole corrected books and their

@@ -3,6 +3,7 @@
 import ./book { Delivery, Line }
 import ./innings { BattingOrder }
 import ./laws { Positions, positions_after }
+import ./outcome { Outcome }
 import ./replay { Replay }
 
 // From one delivery to the next, the name changes just when the batters swapped an odd number of
@@ -38,6 +39,25 @@ pub proof fn an_over_has_six_balls(replayed: Replay, typed: [Line], at: Int) {
 
 spec fn is_one_of_the_six(line: Line) -> Bool {
   line.entry is :delivery(delivery) and laws.counts_toward_six(delivery.result.text)
+}
+
+// A line between balls adds nothing to the score but its penalty, and whoever doesn't retire on it
+// stays at the same end, even if it comes just before an over's last ball or just after it.
+pub proof fn nothing_is_bowled_between_balls(replayed: Replay, typed: [Line], at: Int) {
+  require replayed.follows_laws(typed), 0 <= at < typed.size
+
+  spec order = replayed.book.order
+  spec lines = replayed.book.lines
+  claim if lines[at].entry is :delivery(this) and laws.is_between_balls(this.result.text) {
+    Outcome { penalty, departure, .. } = this.outcome
+    before = positions_after(order, lines[..at]).facing(this.batter.text)
+    after = positions_after(order, lines[..=at])
+    laws.runs_scored(lines[at]) == penalty
+      and laws.extras_on(lines[at]) == penalty
+      and not laws.takes_wicket(lines[at])
+      and (departure == :striker_retires or after.striker == before.striker)
+      and (departure == :non_striker_retires or after.non_striker == before.non_striker)
+  }
 }
 
 // No runs go to a name outside the batting order, so the report's last line adds up.

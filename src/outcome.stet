@@ -43,6 +43,9 @@ pub fn parse(notation: Str) -> Outcome? {
   // So a result can't run into the next column or into a comment.
   claim if result is not none { is_notation(notation) }
   claim if result is some(parsed) { (parsed.call == :legal) == laws.counts_toward_six(notation) }
+  claim if result is some(parsed) and laws.is_between_balls(notation) {
+    parsed.call == :between_balls and parsed.is_only_penalty_or_retirement()
+  }
 
   lowered = notation.lower_ascii()
   var outcome = Outcome {}, kinds = Set<PartKind>()
@@ -50,6 +53,7 @@ pub fn parse(notation: Str) -> Outcome? {
   for part in lowered.split('+') {
     invariant if every part in _rest.remaining() { is_notation(part) } { is_notation(lowered) }
     invariant outcome.departure is none or kinds.has(:departure)
+    invariant outcome.needs_a_ball(kinds) or outcome.is_only_penalty_or_retirement()
     invariant laws.is_between_balls(notation)
       == (not outcome.needs_a_ball(kinds)
         and every part in _rest.remaining() { laws.is_penalty_or_retirement(part) })
@@ -118,6 +122,10 @@ fn Outcome.add_part(edit self, part: Str) -> List<PartKind>? {
     }
     else => none
   }
+}
+
+spec fn Outcome.is_only_penalty_or_retirement(self) -> Bool {
+  @off_bat == 0 and @byes == 0 and not @crossed and not laws.is_wicket(self)
 }
 
 spec fn is_notation(text: [u8]) -> Bool {

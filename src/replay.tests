@@ -66,6 +66,12 @@ test "a certain score or ball is kept, and doesn't steer the replay" {
   expect replayed.contradictions() == ["2/0 v 1/0", "0.2 v 0.1"]
 }
 
+test "what's certain on a line between balls is kept, and the batter who was seen retires" {
+  replayed = replay_lines(["0.2! Ben! 5p+R! 0/0! # sent off", "? ? 1 ?", "? ? . ?"])
+  expect replayed.lines() == ["0.2! Ben! 5p+R! 0/0! # sent off", "0.1 Cal 1 6/0", "0.2 Asha . 6/0"]
+  expect replayed.contradictions() == ["0.2 v 0.1", "Ben v Asha", "0/0 v 5/0"]
+}
+
 test "totals are those at their place in the innings" {
   replayed = replay_lines([
     "? ? nb+1 ?",
@@ -85,6 +91,14 @@ test "totals are those at their place in the innings" {
 test "nobody bats once the side is all out" {
   expect replay_lines(["? ? W ?", "? ? W ?", "? ? W ?", "# tea"]).innings.score() == "0/3"
   expect replay_lines(["? ? W ?", "? ? W ?", "? ? W ?", "? Ben! 1 ?"]) fails Problem {
+    line_number: some(5),
+    ..,
+  }
+}
+
+test "nor can anything happen between balls once the side is all out" {
+  last = "? ? {each("5p", "R", "Rn")} ?"
+  expect replay_lines(["? ? W ?", "? ? W ?", "? ? W ?", last]) fails Problem {
     line_number: some(5),
     ..,
   }

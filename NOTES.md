@@ -1,19 +1,5 @@
 # Notes
 
-## Open questions
-- **What should a certain score do when the replay disagrees with it?** SPEC.md says both that it's
-  never overwritten and that the total always equals the batters' runs plus extras. So the figure
-  stays on its line and is reported, and the replay carries on with its own total. No runs are made
-  up to close the gap.
-- **SPEC.md gives no file format, and doesn't mention wickets.** The format is our own. It has a
-  batting order and wickets, since nobody can tell who faced the later balls without them.
-- **Who makes way for a batter who was seen, but whom the replay had out or still waiting?** The
-  replay's striker does, and so may stop batting without being out. That's right when a correction
-  has changed who was out, but not when a wicket is missing from the book. It's reported as a
-  contradiction. The alternative is to refuse the book.
-- **Does the innings end if a batter retires with nobody waiting?** Here that batter bats on. The
-  alternative is to refuse any later delivery, as when the side is all out.
-
 ## Rules that must always hold
 1. The team's total is the batters' runs plus the extras, and no run is lost or counted twice.
 2. Nothing that I marked as certain is ever overwritten, and I'm told wherever the replay disagrees
@@ -27,13 +13,17 @@
 7. My file is either corrected in full or left as it was.
 
 ## Other rules
+- The file's format and its wickets are as README.md gives them, with one innings to a file.
 - Every run replays from the first ball, so a derived name or figure that was already wrong is
   rewritten too, even above the correction. Each rewrite is reported with its old value.
 - A contradiction is reported on every run, until the results account for it or its mark is removed.
+- A certain score that's contradicted is kept and reported, and the replay goes on with its own
+  total. No runs are invented to close the gap.
 - A certain ball's number is kept and reported like a certain score. It doesn't move the end of the
   over, which always has six legal balls.
 - A batter who was seen trades places with the replay's striker, even if the replay had that batter
-  out or still waiting. The count of wickets doesn't change.
+  out or still waiting. It's reported, the book isn't refused, and the count of wickets doesn't
+  change.
 - A new batter takes the place of the one who left, so faces the next ball after a plain `W`, unless
   the over has ended.
 - A line between balls is treated as a wide's is, but adds no extra beyond its penalty. So after 0.6

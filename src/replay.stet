@@ -43,6 +43,7 @@ pub fn replay(original: Book) -> Replay {
   }
 
   for index, line in original.lines {
+    // Each line is scored from those above it, so a later line can't make an earlier one wrong.
     invariant replayed.follows_laws(original.lines[..index])
     invariant replayed.innings.wickets == original.lines[..index].count(laws.takes_wicket)
     invariant every at in 0..index {

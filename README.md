@@ -115,8 +115,8 @@ These are proved of the whole book, for every correction and replay that isn't r
   the next who's waiting replaces one who leaves, and nobody is at both ends. A batter whom you saw
   gets that ball's runs, and the replay goes on from there.
 - **An over has six legal balls that were really bowled,** going by the results as you typed them. A
-  line between balls isn't one of them. It adds nothing to the score but its penalty, and a batter
-  who doesn't retire on it stays at the same end, unless you saw the other one on strike there.
+  line between balls isn't one of them. It adds nothing to the score but its penalty. Once any
+  batter whom you saw on it has the strike, whoever doesn't retire stays at the same end.
 - **The replay's total** is the extras plus the runs of the batters in the batting order.
 - **Each disagreement is found.** The report is made from a list of exactly those names and figures
   that weren't the replay's, with both values, and whether each was certain. Once the report has

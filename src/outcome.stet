@@ -42,9 +42,12 @@ type PartKind = call | runs | penalty | crossing | departure
 pub fn parse(notation: Str) -> Outcome? {
   // So a result can't run into the next column or into a comment.
   claim if result is not none { is_notation(notation) }
+
+  // The text decides what's a ball, and not just the runs or the departure that it comes to.
   claim if result is some(parsed) { (parsed.call == :legal) == laws.counts_toward_six(notation) }
-  claim if result is some(parsed) and laws.is_between_balls(notation) {
-    parsed.call == :between_balls and parsed.is_only_penalty_or_retirement()
+  claim if result is some(parsed) {
+    (parsed.call == :between_balls) == laws.is_between_balls(notation)
+      and (parsed.call != :between_balls or parsed.is_only_penalty_or_retirement())
   }
 
   lowered = notation.lower_ascii()
@@ -52,6 +55,7 @@ pub fn parse(notation: Str) -> Outcome? {
   proof parts_are_notation(lowered)
   for part in lowered.split('+') {
     invariant if every part in _rest.remaining() { is_notation(part) } { is_notation(lowered) }
+    invariant outcome.call != :between_balls
     invariant outcome.departure is none or kinds.has(:departure)
     invariant outcome.needs_a_ball(kinds) or outcome.is_only_penalty_or_retirement()
     invariant laws.is_between_balls(notation)

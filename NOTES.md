@@ -27,8 +27,8 @@
 - A new batter takes the place of the one who left, so faces the next ball after a plain `W`, unless
   the over has ended.
 - A line between balls is treated as a wide's is, but adds no extra beyond its penalty. So after 0.6
-  it's numbered 1.1, a batter who's seen on it gets the strike, and it's refused once the side is all
-  out.
+  it's numbered 1.1, a batter who's seen on it gets the strike, and it's refused once the side is
+  all out.
 - A batter who retires goes to the end of the batting order, and bats on if nobody is waiting.
 - The side is all out when a wicket falls with nobody waiting. A delivery after that is refused, even
   if a correction caused it.

@@ -8,9 +8,12 @@
 4. The batters change ends after odd runs and after each over. An over ends after six legal balls
    that were really bowled, whatever is written between them. So a wide, a no-ball, and a penalty or
    a retirement between balls don't count toward the six.
-5. Every comment stays with its delivery, word for word.
+5. Every comment stays with its delivery, word for word, and so does how a batter was out.
 6. No result changes but the one that I corrected.
 7. My file is either corrected in full or left as it was.
+8. A card adds up. The batters' runs and the kinds of extras make the total, and each wicket is
+   against one batter, who is never out twice and never bats afterwards.
+9. A batter whom I saw dismissed is the one who's out.
 
 ## Other rules
 - The file's format and its wickets are as README.md gives them, with one innings to a file.
@@ -22,8 +25,10 @@
 - A certain ball's number is kept and reported like a certain score. It doesn't move the end of the
   over, which always has six legal balls.
 - A batter who was seen trades places with the replay's striker, even if the replay had that batter
-  out or still waiting. It's reported, the book isn't refused, and the count of wickets doesn't
-  change.
+  out or still waiting. It's reported, and the count of wickets doesn't change. Only `card` refuses
+  the book, and only if he was out.
+- A batter who was seen dismissed trades places in the same way, with whoever would have been. If
+  the batter who was seen on the ball already puts that right, only the delivery is contradicted.
 - A new batter takes the place of the one who left, so faces the next ball after a plain `W`, unless
   the over has ended.
 - A line between balls is treated as a wide's is, but adds no extra beyond its penalty. So after 0.6
@@ -33,8 +38,16 @@
 - The side is all out when a wicket falls with nobody waiting. A delivery after that is refused, even
   if a correction caused it.
 - A line that can't be read stops the run, with its number, and nothing is saved.
-- A line break of another kind, such as a lone CR or U+2028, is refused inside a comment or the
-  batting order, where it could hide a delivery.
+- A line break of another kind, such as a lone CR or U+2028, is refused inside a comment, how a
+  batter was out or the batting order, where it could hide a delivery.
+- `out:` may be in either case, and comments and `=` lines may come between it and its delivery.
+  Those `=` lines count the runs as they are after its trade.
+- A retirement isn't a wicket, so it can't have an out line. Of two out lines for one delivery, the
+  second is the one that's refused.
+- `card` gives any refusal of `replay`'s before its own, wherever the two lines are.
+- On the card, a line between balls counts as a delivery for who has batted and who is back from
+  retiring. How a batter was out is trimmed of Unicode's spaces too, and is `out` if that leaves
+  nothing.
 - Names have to match the batting order exactly. They may have spaces, but no `,`, `#` or `!`, and
   can't be `?`, `extras` or `total`. Results may be in either case.
 - `2nb` is refused, since scorers use it for different things. Write `nb+1`, `nb+2` or `nb+1b`.

@@ -9,6 +9,7 @@ import ./layout { cell_text, delivery_text, entry_text, line_text, text_of }
 import ./outcome { Outcome }
 
 const order_heading = "batters:"
+const dismissal_heading = "out:"
 const tally_mark = "="
 const byte_order_mark = "\u{feff}"
 
@@ -23,6 +24,7 @@ pub data Line { indent: Text, entry: Entry, comment: Text }
 pub type Entry =
   | verbatim(Text)  // The batting order, or nothing.
   | delivery(Delivery)
+  | dismissal(Dismissal)
   | tally(Tally)
 
 pub type Delivery {
@@ -33,6 +35,10 @@ pub type Delivery {
   pub readonly outcome: Outcome,
 }
   claim means(@result, @outcome)
+
+// An out line, such as `out: Ben, b Jones`, which belongs to the last delivery above it. `label` is
+// all that comes before the name. `how` is empty, or else runs from the comma to the comment.
+pub data Dismissal { label: Text, batter: Cell, how: Text }
 
 // A total as it stands at this point in the innings, such as `= Asha 12`. `label` is all that comes
 // before the figure.
@@ -121,6 +127,7 @@ fn Line.typed(self) -> Text {
     :verbatim(text) => text
     :delivery(Delivery { ball, batter, result, score, .. }) =>
       ball.typed() + batter.typed() + result.typed() + score.typed()
+    :dismissal(Dismissal { label, batter, how }) => label + batter.typed() + how
     :tally(tally) => tally.label + tally.figure.typed()
   }
 
@@ -195,6 +202,8 @@ fn parse_entry(body: Str, edit order: BattingOrder?) -> Entry {
   names = order else fail missing_order()
   if body.starts_with(tally_mark) {
     :tally(parse_tally(body, names))
+  } else if is_out_line(body) {
+    :dismissal(parse_dismissal(body, names))
   } else {
     :delivery(parse_delivery(body, names))
   }
@@ -258,6 +267,25 @@ fn parse_delivery(body: Str, order: BattingOrder) -> Delivery {
 pub fn parse_result(result: Cell) -> Outcome {
   outcome.parse(result.text)
     else fail problem("\"{result.marked()}\" isn't a result, such as 4, wd, nb+2, 1lb or W")
+}
+
+fn is_out_line(body: Str) -> Bool { body.bytes.starts_with_no_case_ascii(dismissal_heading) }
+
+// No name has a comma in it, so the first one ends the name.
+fn parse_dismissal(body: Str, order: BattingOrder) -> Dismissal {
+  require is_out_line(body)
+
+  rest = body[dismissal_heading.size..].trim_start()
+  name_size = rest.find(',') else rest.size
+  how = rest[name_size..]
+  if hides_a_line(how) { fail stray_line_break() }
+  if name_size == 0 {
+    fail problem("expected who was out, as in: out: {order[0]}, b Jones")
+  }
+
+  batter = Cell(rest[..name_size])
+  check(batter, order.has(batter.text), "in the batting order")
+  Dismissal { label: body[..body.size - rest.size], batter, how }
 }
 
 fn parse_tally(body: Str, order: BattingOrder) -> Tally {

@@ -1,6 +1,6 @@
 const untidy = "\u{feff}# Away, 12 June\r\n\r\n Batters: J Smith ,Zoë # won the toss\r\n"
   + "0.1\tJ Smith!\t4\t4/0#four # and more!\r\n   ? ? WD! ?  \n  \n=J Smith  4! \n"
-  + "0.2!  Zoë  .  5/0!  # no break"
+  + " OUT:\tZoë! , c  Patel, b Jones! #a skier\r\nout:?\n0.2!  Zoë  .  5/0!  # no break"
 
 fn refusal(text: Str) -> Text {
   _ = parse(text) catch problem { return "{problem.line_number else 0}: {problem.message}" }
@@ -18,6 +18,19 @@ test "a delivery's columns and marks" {
   expect delivery.outcome == Outcome { off_bat: 4 }
   expect delivery.score.text == "4/0"
   expect book.lines[3].comment == "#four # and more!\r\n"
+}
+
+test "an out line's name, its mark and how the batter was out" {
+  (line, name, is_certain, how) = each(
+    ("out: A", "A", false, ""),
+    ("Out:?,", "?", false, ","),
+    ("out:  J Smith! # a skier, b Jones", "J Smith", true, ""),
+    ("out: A! , run out (B, C)! # 2, 3", "A", true, ", run out (B, C)! "),
+  )
+  :dismissal(dismissal) = parse("batters: A, J Smith\n{line}\n").lines[1].entry
+    else panic("the second line is an out line")
+  expect (dismissal.batter.text, dismissal.batter.is_certain) == (name, is_certain)
+  expect dismissal.how == how
 }
 
 test "a damaged book is either refused or kept exactly" (position: u16, inserted: Text, cut: u8) {
@@ -49,6 +62,20 @@ test "however a line ends, the next is read as a line of its own, or the book is
   }
 }
 
+test "nor can a line break hide a line in an out line" {
+  above = "batters: A, B\n? ? W ?\n" + each("out:", "out: A", "out: A,", "out: A, b Jones ")
+  for below in ["? ? 4 ?", "  ? B! 4 ? # four", "= total 9/0!", "out: B"] {
+    for ending in line_endings[2..] {
+      expect refusal("{above}{ending}{below}\n").starts_with("3: ")
+    }
+  }
+}
+
+test "a line break with nothing after it in how a batter was out is kept" {
+  text = "batters: A, B\n? ? W ?\nout: A, b Jones{each(line_endings)} \r\n"
+  expect parse(text).typed() == text
+}
+
 test "a line break with nothing after it in a comment hides nothing, so it's kept" {
   text = "batters: A, B # won the toss{each(line_endings)} \r\n? ? 1 ? # last\r"
   expect parse(text).typed() == text
@@ -78,6 +105,19 @@ test "a mistake in a delivery" {
     ("0.1 A 1 01/0!", `"01/0!" isn't a score, such as 47/2`),
   )
   expect refusal("batters: A, B\n\n{line}\n") == "3: {message}"
+}
+
+test "a mistake in an out line" {
+  expected = "expected who was out, as in: out: A, b Jones"
+  (line, message) = each(
+    ("out:", expected),
+    ("out: , b Jones", expected),
+    ("out: C", `"C" isn't in the batting order`),
+    ("out: ?!", `"?!" isn't in the batting order`),
+    ("out: A b Jones", `"A b Jones" isn't in the batting order`),
+    ("out: A, b\rJones", "has a line break that isn't LF or CR LF; delete it and type it again"),
+  )
+  expect refusal("batters: A, B\n? ? W ?\n{line}\n") == "3: {message}"
 }
 
 test "a mistake in a total" {

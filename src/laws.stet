@@ -11,7 +11,7 @@ pub spec data Figure { column: [u8], text: [u8] }
 // The cells that the replay derives unless they're certain, from left to right.
 pub spec fn cells(line: Line) -> [Cell] {
   match line.entry {
-    :verbatim(_) => []
+    :verbatim(_) | :dismissal(_) => []
     :delivery(delivery) => [delivery.ball, delivery.batter, delivery.score]
     :tally(tally) => [tally.figure]
   }
@@ -20,7 +20,7 @@ pub spec fn cells(line: Line) -> [Cell] {
 // A figure for each of `cells(line)`, given all the lines above it.
 pub spec fn figures(order: BattingOrder, above: [Line], line: Line) -> [Figure] {
   match line.entry {
-    :verbatim(_) => []
+    :verbatim(_) | :dismissal(_) => []
     :delivery(_) => [
       Figure { column: "ball", text: spell_ball(above.count(is_legal_ball)) },
       Figure { column: "batter", text: positions_after(order, above).striker },

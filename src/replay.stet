@@ -74,7 +74,7 @@ fn Replay.add_line(edit self, typed: Line) {
 
   var line = typed
   @differences.push(match edit line.entry {
-    :verbatim(_) => []
+    :verbatim(_) | :dismissal(_) => []
     :delivery(delivery) => replay_delivery(edit @innings, edit delivery)
     :tally(tally) => replay_tally(@innings, edit tally)
   })
@@ -209,6 +209,10 @@ pub spec fn is_preserved(before: Line, after: Line) -> Bool {
       and keeps_certain(was.ball, now.ball)
       and keeps_certain(was.batter, now.batter)
       and keeps_certain(was.score, now.score)
+    :dismissal(was) => after.entry is :dismissal(now)
+      and now.label == was.label
+      and now.how == was.how
+      and keeps_certain(was.batter, now.batter)
     :tally(was) => after.entry is :tally(now)
       and now.label == was.label
       and now.subject == was.subject

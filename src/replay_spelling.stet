@@ -25,7 +25,7 @@ proof fn figures_are_numerals(order: BattingOrder, lines: [Line], at: Int) {
 
   spec due = figures(order, lines[..at], lines[at])
   claim match lines[at].entry {
-    :verbatim(_) => true
+    :verbatim(_) | :dismissal(_) => true
     :delivery(_) =>
       books.is_two_numerals(due[0].text, '.') and books.is_two_numerals(due[2].text, '/')
     :tally(tally) => if tally.subject is :team {

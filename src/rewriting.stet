@@ -15,6 +15,11 @@ pub spec fn is_rewritten(before: Line, after: Line, order: BattingOrder) -> Bool
       and keeps_gap(was.result, now.result)
       and keeps_gap(was.score, now.score)
       and (now.score == was.score or is_two_numerals(now.score.text, '/'))
+    :dismissal(was) => after.entry is :dismissal(now)
+      and now.label == was.label
+      and now.how == was.how
+      and keeps_gap(was.batter, now.batter)
+      and (now.batter == was.batter or order.has(now.batter.text))
     :tally(was) => after.entry is :tally(now)
       and now.label == was.label
       and now.subject == was.subject
@@ -79,6 +84,7 @@ spec fn last_gap(entry: Entry) -> [u8] {
   match entry {
     :verbatim(_) => []
     :delivery(delivery) => delivery.score.gap
+    :dismissal(dismissal) => dismissal.batter.gap
     :tally(tally) => tally.figure.gap
   }
 }

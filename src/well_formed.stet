@@ -42,6 +42,7 @@ spec fn is_entry(entry: Entry, order: BattingOrder, is_order_known: Bool) -> Boo
   match entry {
     :verbatim(text) => text == "" or (not is_order_known and lists(text, order))
     :delivery(delivery) => is_order_known and is_delivery(delivery, order)
+    :dismissal(dismissal) => is_order_known and is_dismissal(dismissal, order)
     :tally(tally) => is_order_known and is_tally(tally, order)
   }
 }
@@ -58,6 +59,7 @@ spec fn is_name_text(name: [u8]) -> Bool {
   name.size > 0
     and is_plain(name)
     and not name.has('!')
+    and not name.has(',')
     and not is_space(name[0])
     and not is_space(name[name.size - 1])
 }
@@ -74,6 +76,17 @@ spec fn is_delivery(delivery: Delivery, order: BattingOrder) -> Bool {
     and is_gap(result.gap)
     and ends_column(result.gap)
     and is_gap(score.gap)
+}
+
+spec fn is_dismissal(dismissal: Dismissal, order: BattingOrder) -> Bool {
+  Dismissal { label, batter, how } = dismissal
+  is_out_line(label)
+    and is_gap(label.bytes[dismissal_heading.size..])
+    and (is_unknown(batter) or order.has(batter.text))
+    and is_gap(batter.gap)
+    and (how.size == 0 or how.bytes[0] == ',')
+    and is_plain(how)
+    and not hides_a_line(how)
 }
 
 spec fn is_tally(tally: Tally, order: BattingOrder) -> Bool {

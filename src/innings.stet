@@ -55,6 +55,12 @@ pub spec fn Innings.positions(self) -> Positions {
 
 pub fn Innings.runs_of(self, batter: Str) -> Int { @runs.get(batter) else 0 }
 
+// Who would be out if the next delivery had this outcome.
+pub fn Innings.dismissed_by(self, outcome: Outcome) -> Text? {
+  wicket = try outcome.wicket()
+  if wicket.is_striker { @striker } else { @non_striker }
+}
+
 // The score as it's written, such as 47/2.
 pub fn Innings.score(self) -> Text {
   claim result == laws.spell_score(@total, @wickets)

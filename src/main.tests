@@ -278,6 +278,21 @@ test "a number that's shared with a line between balls is refused" with scenario
   })
 }
 
+test "an out line is judged after the correction" with scenarios {
+  typed =
+    "batters: Asha, Ben, Cal\n0.1 Asha 1 1/0\n0.2 Ben W 1/1\nout: Ben, lbw b Jones\n0.3 Cal . 1/1\n"
+  with_book(typed, () => {
+    expect run_command("correct book 0.2 .")
+      == refused("book:4: an out line for a delivery that has no wicket")
+    expect read_file("book") == typed
+
+    write_file("book", typed.replace("W", "."))
+    expect run_command("replay book").exit_code == 2
+    expect run_command("correct book 0.2 W").exit_code == 0
+    expect read_file("book") == typed
+  })
+}
+
 test "a correction that's refused changes nothing" with scenarios {
   with_book(over, () => {
     expect run_command("correct book 9.1 1") == refused("book: there's no ball 9.1")

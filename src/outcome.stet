@@ -34,6 +34,11 @@ pub fn Outcome.extras(self) -> Int {
 // Whether the batters finish the delivery at the other ends from those where they began it.
 pub fn Outcome.changes_ends(self) -> Bool { ((@off_bat + @byes) % 2 == 1) != @crossed }
 
+// The departure, unless it's a retirement.
+pub fn Outcome.wicket(self) -> Departure? {
+  if @departure is some(departure) and departure.is_wicket { departure } else { none }
+}
+
 // A result has at most one part of each kind.
 type PartKind = call | runs | penalty | crossing | departure
 

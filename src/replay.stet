@@ -1,19 +1,24 @@
 // Replays a book's results from the first ball, and brings its derived names and figures into line.
 part replay_spelling
 
-import ./book { Book, Delivery, Line, Problem, Tally }
+import ./book { Book, Delivery, Dismissal, Line, Problem, Tally }
 import ./cell { Cell, keeps_gap }
 import ./innings { BattingOrder, Innings }
 import ./laws { Figure, cells, figures, runs_scored }
+import ./out_lines
 
 // A cell that the replay disagreed with. If it's certain, it's a contradiction and was kept.
 // Otherwise it was rewritten.
 pub data Difference { column: Text, typed: Text, replayed: Text, is_certain: Bool }
 
+// `index` is that of the delivery's line.
+pub data Wicket { index: Size, batter: Text }
+
 // `differences` has a list for each of the book's lines.
 pub type Replay {
   pub readonly book: Book,
   pub readonly differences: List<List<Difference>>,
+  pub readonly wickets: List<Wicket>,
   pub readonly innings: Innings,
 }
   claim is_innings_of(@book, @innings)
@@ -39,6 +44,7 @@ pub fn replay(original: Book) -> Replay {
   var replayed = Replay {
     book: Book { order: original.order, lines: [] },
     differences: [],
+    wickets: [],
     innings: Innings(original.order),
   }
 
@@ -55,6 +61,7 @@ pub fn replay(original: Book) -> Replay {
     invariant replayed.innings.total == original.lines[..index].sum(runs_scored)
 
     if replayed.innings.is_all_out and line.entry is :delivery(_) { fail after_all_out(index + 1) }
+    if line.entry is :dismissal(_) { out_lines.check_has_wicket(original.lines[..index]) }
     replayed.add_line(line)
   }
 
@@ -74,15 +81,22 @@ fn Replay.add_line(edit self, typed: Line) {
 
   var line = typed
   @differences.push(match edit line.entry {
-    :verbatim(_) | :dismissal(_) => []
-    :delivery(delivery) => replay_delivery(edit @innings, edit delivery)
+    :verbatim(_) => []
+    :delivery(delivery) =>
+      replay_delivery(edit @innings, edit @wickets, @book.lines.size, edit delivery)
+    :dismissal(dismissal) => replay_dismissal(@wickets, edit dismissal)
     :tally(tally) => replay_tally(@innings, edit tally)
   })
 
   @book.lines.push(line)
 }
 
-fn replay_delivery(edit innings: Innings, edit delivery: Delivery) -> List<Difference> {
+fn replay_delivery(
+  edit innings: Innings,
+  edit wickets: List<Wicket>,
+  index: Size,
+  edit delivery: Delivery,
+) -> List<Difference> {
   require not innings.is_all_out
 
   // The line names the batter who was seen, or else the one on strike, and that's who gets its
@@ -111,8 +125,19 @@ fn replay_delivery(edit innings: Innings, edit delivery: Delivery) -> List<Diffe
   reconcile(edit delivery.ball, "ball", innings.next_ball(), edit differences)
   reconcile(edit delivery.batter, "batter", innings.striker, edit differences)
   if delivery.batter.is_certain { innings.give_strike(delivery.batter.text) }
+  if innings.dismissed_by(delivery.outcome) is some(batter) {
+    wickets.push(Wicket { index, batter })
+  }
+
   innings.play(delivery.outcome)
   reconcile(edit delivery.score, "score", innings.score(), edit differences)
+  differences
+}
+
+fn replay_dismissal(wickets: [Wicket], edit dismissal: Dismissal) -> List<Difference> {
+  wicket = wickets.last() else panic("an out line follows a wicket")
+  var differences = List<Difference>()
+  reconcile(edit dismissal.batter, "dismissed batter", wicket.batter, edit differences)
   differences
 }
 

@@ -103,3 +103,36 @@ test "nor can anything happen between balls once the side is all out" {
     ..,
   }
 }
+
+test "an out line names the striker for W, and the other batter for Wn" {
+  replayed = replay_lines([
+    "? ? 1+W ?",
+    "out: ?     , run out  # by a yard",
+    "? ? Wn ?",
+    "# drinks",
+    "= total ?",
+    "out:\tAsha\t# backing up",
+  ])
+  expect replayed.lines()[1] == "out: Asha  , run out  # by a yard"
+  expect replayed.lines()[5] == "out:\tCal\t# backing up"
+}
+
+fn refusal(lines: [Str]) -> Text {
+  _ = replay_lines(lines) catch problem { return "{problem.line_number else 0}: {problem.message}" }
+  "accepted"
+}
+
+test "an out line has to be the only one for a delivery that has a wicket" {
+  out = each("out: ?", "out: Asha!, b Jones")
+  between = each("", "# drinks", "= total ?")
+  expect refusal([between, out, "? ? W ?"]) == "3: an out line needs a delivery above it"
+  expect refusal(["? ? W ?", out, between, out]) == "5: a second out line for one delivery"
+
+  result = each(".", "R", "1+Rn", "5p")
+  expect refusal(["? ? W ?", "? ? {result} ?", between, out])
+    == "5: an out line for a delivery that has no wicket"
+}
+
+test "the last wicket can have an out line" {
+  expect replay_lines(["? ? W ?", "? ? W ?", "? ? W ?", "out: ?"]).lines()[3] == "out: Dev"
+}

@@ -94,6 +94,14 @@ pub fn Innings.give_strike(edit self, batter: Str) {
   @striker = batter
 }
 
+// Has `batter` trade places with whoever this outcome would dismiss, as `give_strike` does.
+pub fn Innings.trade_for_wicket(edit self, batter: Str, outcome: Outcome) {
+  wicket = outcome.wicket() else return
+  if not wicket.is_striker { @swap_batters() }
+  @give_strike(batter)
+  if not wicket.is_striker { @swap_batters() }
+}
+
 // Bowls one delivery to the striker, or plays out what happened between balls.
 pub fn Innings.play(edit self, outcome: Outcome) {
   require not @is_all_out

@@ -1,5 +1,5 @@
 // Pairs each out line with its delivery, and refuses one that doesn't fit.
-import ./book { Line, Problem }
+import ./book { Dismissal, Line, Problem }
 
 // Refuses an out line below these lines, unless it's the first for a delivery that has a wicket.
 pub fn check_has_wicket(above: [Line]) {
@@ -14,6 +14,25 @@ pub fn check_has_wicket(above: [Line]) {
   }
 
   fail Problem { line_number: above.size + 1, message }
+}
+
+// The certain name on the out line of the delivery at this index, if it has a wicket. The out line
+// is refused if it can't fit with the batter who was seen to face the ball.
+pub fn seen_out(lines: [Line], index: Size) -> Text? {
+  :delivery(delivery) = lines[index].entry else return none
+  wicket = try delivery.outcome.wicket()
+  at = index + 1 + try lines[index + 1..].find_where(is_delivery_or_out_line)
+  :dismissal(Dismissal { batter, .. }) = lines[at].entry else return none
+  if not batter.is_certain { return none }
+
+  faced = delivery.batter
+  if faced.is_certain and (faced.text == batter.text) != wicket.is_striker {
+    message = "you saw {faced.text} face the ball, so {batter.text} can't be out by its "
+      + if wicket.is_striker { "W" } else { "Wn" }
+    fail Problem { line_number: at + 1, message }
+  }
+
+  batter.text
 }
 
 fn is_delivery_or_out_line(line: Line) -> Bool { line.entry is :delivery(_) | :dismissal(_) }

@@ -11,8 +11,9 @@ import ./out_lines
 // Otherwise it was rewritten.
 pub data Difference { column: Text, typed: Text, replayed: Text, is_certain: Bool }
 
-// `index` is that of the delivery's line.
-pub data Wicket { index: Size, batter: Text }
+// `index` is that of the delivery's line. `expected` is who would have been out, if the scorer
+// hadn't seen who was.
+pub data Wicket { index: Size, batter: Text, expected: Text }
 
 // `differences` has a list for each of the book's lines.
 pub type Replay {
@@ -62,14 +63,15 @@ pub fn replay(original: Book) -> Replay {
 
     if replayed.innings.is_all_out and line.entry is :delivery(_) { fail after_all_out(index + 1) }
     if line.entry is :dismissal(_) { out_lines.check_has_wicket(original.lines[..index]) }
-    replayed.add_line(line)
+    replayed.add_line(line, out_lines.seen_out(original.lines, index))
   }
 
   proof writes_well_formed(original, replayed)
   replayed
 }
 
-fn Replay.add_line(edit self, typed: Line) {
+// `seen_out` is the batter whom the scorer saw dismissed, if the line is a delivery that has one.
+fn Replay.add_line(edit self, typed: Line, seen_out: Text?) {
   require not (@innings.is_all_out and typed.entry is :delivery(_))
   claim @book.order == old @book.order
   claim @book.lines.last() is some(line)
@@ -83,7 +85,7 @@ fn Replay.add_line(edit self, typed: Line) {
   @differences.push(match edit line.entry {
     :verbatim(_) => []
     :delivery(delivery) =>
-      replay_delivery(edit @innings, edit @wickets, @book.lines.size, edit delivery)
+      replay_delivery(edit @innings, edit @wickets, @book.lines.size, edit delivery, seen_out)
     :dismissal(dismissal) => replay_dismissal(@wickets, edit dismissal)
     :tally(tally) => replay_tally(@innings, edit tally)
   })
@@ -96,6 +98,7 @@ fn replay_delivery(
   edit wickets: List<Wicket>,
   index: Size,
   edit delivery: Delivery,
+  seen_out: Text?,
 ) -> List<Difference> {
   require not innings.is_all_out
 
@@ -123,10 +126,19 @@ fn replay_delivery(
 
   var differences = List<Difference>()
   reconcile(edit delivery.ball, "ball", innings.next_ball(), edit differences)
-  reconcile(edit delivery.batter, "batter", innings.striker, edit differences)
-  if delivery.batter.is_certain { innings.give_strike(delivery.batter.text) }
-  if innings.dismissed_by(delivery.outcome) is some(batter) {
-    wickets.push(Wicket { index, batter })
+  if delivery.batter.is_certain {
+    reconcile(edit delivery.batter, "batter", innings.striker, edit differences)
+    innings.give_strike(delivery.batter.text)
+  }
+
+  if innings.dismissed_by(delivery.outcome) is some(expected) {
+    if seen_out is some(batter) { innings.trade_for_wicket(batter, delivery.outcome) }
+    wickets.push(Wicket { index, batter: seen_out else expected, expected })
+  }
+
+  // A derived name comes after the trades, since either of them can change who faces the ball.
+  if not delivery.batter.is_certain {
+    reconcile(edit delivery.batter, "batter", innings.striker, edit differences)
   }
 
   innings.play(delivery.outcome)
@@ -137,7 +149,7 @@ fn replay_delivery(
 fn replay_dismissal(wickets: [Wicket], edit dismissal: Dismissal) -> List<Difference> {
   wicket = wickets.last() else panic("an out line follows a wicket")
   var differences = List<Difference>()
-  reconcile(edit dismissal.batter, "dismissed batter", wicket.batter, edit differences)
+  reconcile(edit dismissal.batter, "dismissed batter", wicket.expected, edit differences)
   differences
 }
 

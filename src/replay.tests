@@ -136,3 +136,38 @@ test "an out line has to be the only one for a delivery that has a wicket" {
 test "the last wicket can have an out line" {
   expect replay_lines(["? ? W ?", "? ? W ?", "? ? W ?", "out: ?"]).lines()[3] == "out: Dev"
 }
+
+test "a batter who was seen dismissed trades places with whoever would have been" {
+  (result, seen, faced, next, contradictions) = each(
+    ("2+W", "Asha", "Asha", "Cal", ""),
+    ("2+W", "Ben", "Ben", "Cal", "Ben v Asha"),
+    ("2+W", "Cal", "Cal", "Asha", "Cal v Asha"),
+    ("2+Wn", "Ben", "Asha", "Asha", ""),
+    ("2+Wn", "Asha", "Ben", "Ben", "Asha v Ben"),
+    ("1+Wn", "Cal", "Asha", "Ben", "Cal v Ben"),
+  )
+  replayed = replay_lines(["? ? {result} ?", "= {faced} ?", "out: {seen}!", "? ? . ?"])
+  runs = result[..1]
+  expect replayed.lines() == [
+    "0.1 {faced} {result} {runs}/1",
+    "= {faced} {runs}",
+    "out: {seen}!",
+    "0.2 {next} . {runs}/1",
+  ]
+  expect replayed.contradictions().join("") == contradictions
+}
+
+test "the batter who was seen on the ball has the strike before that trade" {
+  expect replay_lines(["? Ben! W ?", "out: Ben!"]).contradictions() == ["Ben v Asha"]
+  expect replay_lines(["? Ben! Wn ?", "out: Asha!"]).contradictions() == ["Ben v Asha"]
+  expect replay_lines(["? Ben! Wn ?", "out: Dev!"]).contradictions() == ["Ben v Asha", "Dev v Asha"]
+}
+
+test "two certain names have to fit the wicket" {
+  expect refusal(["? Asha! W ?", "# drinks", "out: Ben!"])
+    == "4: you saw Asha face the ball, so Ben can't be out by its W"
+  expect refusal(["? Ben! 1+wn ?", "out: Ben!"])
+    == "3: you saw Ben face the ball, so Ben can't be out by its Wn"
+  expect refusal(["? Asha W ?", "out: Ben!"]) == "accepted"
+  expect refusal(["? Ben! Wn ?", "out: Ben"]) == "accepted"
+}

@@ -49,7 +49,7 @@ data Bowled {
 }
 
 type Counted = player(Player) | extras | total
-type Event = bowled(Bowled) | counted(Counted, Mark) | remark
+type Event = bowled(Bowled) | out(Mark) | counted(Counted, Mark) | remark
 
 table Layout | indent: Str | ending: Str {
   flush      | ""          | "\n"
@@ -78,14 +78,31 @@ fn spell_score(number: Int) -> Text { "{number / 10}/{number % 10}" }
 // `figures` has a list for each row.
 data Modeled { text: Text, figures: List<List<Figure>>, totals: Text }
 
-// Returns none if there's a delivery after the side is all out. Each mark that's `agreed` becomes
-// the figure that it agrees with.
+// The player whom the scorer saw dismissed on the delivery above these rows.
+fn seen_out(below: [Row]) -> Int? {
+  for row in below {
+    if row.event is :bowled(_) { break }
+    if row.event is :out(:seen(n)) { return Int(n) % 6 }
+  }
+
+  none
+}
+
+fn trade(edit places: List<Int>, player: Int, end: Int) {
+  if places.find(player) is some(at) { places.swap(at, end) } else { places[end] = player }
+}
+
+// Returns none if there's a delivery after the side is all out, or an out line that doesn't fit.
+// Each mark that's `agreed` becomes the figure that it agrees with.
 fn model(edit rows: List<Row>) -> Modeled? {
   // The batters at the two ends, then those to come, in order.
   var places: List<Int> = [0, 1, 2, 3, 4, 5]
   var runs = [0; 6], extras = 0, wickets = 0, balls = 0
   var text = "batters: {team.join(", ")}\n", figures = List<List<Figure>>()
-  for index, edit row in rows {
+  var due_out: Int? = none  // Whom the laws dismissed on the last ball, until an out line is read.
+  for index in 0..rows.size {
+    victim = seen_out(rows[index + 1..])
+    edit row = rows[index]
     text.add(row.layout.indent)
     match edit row.event {
       :remark => figures.push([])
@@ -94,11 +111,17 @@ fn model(edit rows: List<Row>) -> Modeled? {
         ball = delivery.ball
         end = (balls / 6) % 2
         number = Figure("ball", balls, edit delivery.number, n => "{n / 6}.{n % 6 + 1}")
-        name = Figure("batter", places[end], edit delivery.batter, n => team[n % 6])
-        if delivery.batter is :seen(n) {
-          seen = Int(n) % 6
-          if places.find(seen) is some(at) { places.swap(at, end) } else { places[end] = seen }
+        var name = Figure("batter", places[end], edit delivery.batter, n => team[n % 6])
+        if delivery.batter is :seen(n) { trade(edit places, Int(n) % 6, end) }
+
+        due_out = none
+        if ball.is_out and ball.leaves is some(which) {
+          due_out = places[(end + which) % 2]
+          if victim is some(player) { trade(edit places, player, (end + which) % 2) }
         }
+
+        if name.seen is none { name.scored = team[places[end]] }
+        if name.seen is some(seen) and seen != team[places[end]] { return none }
 
         runs[places[end]] += ball.bat
         extras += ball.extras
@@ -114,6 +137,11 @@ fn model(edit rows: List<Row>) -> Modeled? {
         score = Figure("score", total, edit delivery.score, spell_score)
         text.add("{number.typed()}\t{name.typed()}\t{ball.typed}\t{score.typed()}\t")
         figures.push([number, name, score])
+      }
+      :out(mark) => {
+        name = Figure("dismissed batter", try due_out.take(), edit mark, n => team[n % 6])
+        text.add("out: {name.typed()}{if index % 3 == 0 { "" } else { ", b Jones {index}" }}\t")
+        figures.push([name])
       }
       :counted(counted, mark) => {
         total = (runs.sum() + extras) * 10 + wickets
@@ -195,7 +223,19 @@ test "a corrected book is the one that the model would have scored" (
   after: List<Row>,
   ball: Ball,
 ) {
-  check_correction(before + [Row { event: :bowled(mistaken), layout }] + after, before.size, ball)
+  var rows = before + [Row { event: :bowled(mistaken), layout }] + after
+
+  // Most out lines that are generated have no wicket, and would leave no book to correct.
+  var has_wicket = false
+  for edit row in rows {
+    match row.event {
+      :bowled(delivery) => has_wicket = delivery.ball.is_out
+      :out(_) => if has_wicket { has_wicket = false } else { row.event = :remark }
+      :counted(_, _) | :remark => {}
+    }
+  }
+
+  check_correction(rows, before.size, ball)
 }
 
 // Generated lists are short and full of observations, which would hide a wrong striker.
@@ -210,6 +250,46 @@ test "so is a long innings with few observations" (seed: u64, ball: Ball) {
   }
 
   check_correction(rows, rng.below(rows.size), ball)
+}
+
+test "so is an innings with out lines" (seed: u64) {
+  var rng = random.new(seed), rows = List<Row>(), deliveries = List<Int>(), wickets = 0
+  while deliveries.size < 30 and wickets < 5 {
+    ball = Ball.all[rng.below(Ball.all.size)]
+    batter: Mark = if rng.below(15) == 0 { :seen(u16(rng.below(6))) } else { :unmarked }
+    deliveries.push(rows.size)
+    rows.push(Row { event: :bowled(Bowled { ball, batter }) })
+    if not ball.is_out { continue }
+
+    wickets += 1
+    if rng.below(3) == 0 {
+      rows.push(Row { event: :counted(:player(rng.below(6)), :unmarked) })
+    }
+
+    marks = [Mark.unmarked, :agreed, :seen(u16(rng.below(6)))]
+    if rng.below(4) > 0 { rows.push(Row { event: :out(marks[rng.below(3)]) }) }
+  }
+
+  for index in deliveries {
+    check_correction(rows, index, Ball.all[rng.below(Ball.all.size)])
+  }
+}
+
+// Players 0 and 1 are batting by then, 2 is out and 3 is waiting.
+test "so is each mix of names on a wicket and its out line" {
+  marks = [Mark.unmarked, :seen(0), :seen(1), :seen(2), :seen(3)]
+  wicket = Bowled { ball: each(:bowled, :run_out), batter: each(marks) }
+  events = [
+    Event.bowled(Bowled { ball: :bowled }),
+    :out(:seen(2)),
+    :bowled(Bowled { ball: :two }),
+    :bowled(wicket),
+    :out(each(marks)),
+    :bowled(Bowled { ball: :four }),
+  ]
+  rows = events.map(event => Row { event })
+  check_correction(rows, 2, :single)
+  for ball in [Ball.bowled, :run_out, :retires] { check_correction(rows, 3, ball) }
 }
 
 // Between them, the two corrections change the next ball's number, its batter and its score.

@@ -2,7 +2,7 @@
 import ./correction { Corrected }
 import ./laws
 import ./replay { Difference, Replay }
-import ./revision { Revision }
+import ./revision { MovedWicket, Revision }
 
 pub fn has_contradictions(replayed: Replay) -> Bool {
   claim result == laws.is_contradicted(replayed.book)
@@ -10,9 +10,12 @@ pub fn has_contradictions(replayed: Replay) -> Bool {
   replayed.differences.any(on_line => on_line.any(difference => difference.is_certain))
 }
 
+// The contradictions come after the rewrites, so that a long list of those can't hide them.
 pub fn describe(revised: Revision) -> Text {
   (revised.corrected.map(describe_correction) else "")
-    + describe_differences(revised.replayed)
+    + describe_rewrites(revised.replayed)
+    + describe_moves(revised.moved)
+    + describe_contradictions(revised.replayed)
     + describe_totals(revised.replayed)
 }
 
@@ -20,12 +23,24 @@ fn describe_correction(corrected: Corrected) -> Text {
   "Corrected line {corrected.index + 1}: {corrected.before} -> {corrected.after}\n"
 }
 
-// The contradictions come after the rewrites, so that a long list of those can't hide them.
-fn describe_differences(replayed: Replay) -> Text {
-  var rewrites = "", contradictions = ""
+fn describe_rewrites(replayed: Replay) -> Text {
+  var rewrites = ""
   for index, on_line in replayed.differences {
     rewritten = on_line.filter(difference => not difference.is_certain).map(describe_rewrite)
     if not rewritten.is_empty() { rewrites.add("  line {index + 1}: {rewritten.join(", ")}\n") }
+  }
+
+  section("Rewritten", rewrites)
+}
+
+fn describe_moves(moved: [MovedWicket]) -> Text {
+  moves = moved.map(wicket => "  line {wicket.index + 1}: {wicket.before} -> {wicket.after}\n")
+  section("Wickets moved", moves.join(""))
+}
+
+fn describe_contradictions(replayed: Replay) -> Text {
+  var contradictions = ""
+  for index, on_line in replayed.differences {
     for difference in on_line {
       if difference.is_certain {
         contradictions.add("  line {index + 1}: {describe_contradiction(difference)}\n")
@@ -33,7 +48,7 @@ fn describe_differences(replayed: Replay) -> Text {
     }
   }
 
-  section("Rewritten", rewrites) + section("Contradictions", contradictions)
+  section("Contradictions", contradictions)
 }
 
 fn section(heading: Str, lines: Str) -> Text {

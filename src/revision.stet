@@ -1,11 +1,14 @@
 // All that one run does to a book: the correction, if there is one, and then the replay.
-import ./book { Book, Line }
+import ./book { Book, Line, Problem }
 import ./cell { keeps_gap }
 import ./correction { Corrected, Correction }
 import ./laws { goes_past_all_out, outcome_on }
-import ./replay { Replay, is_preserved, keeps_certain }
+import ./replay { Replay, Wicket, is_preserved, keeps_certain }
 
-pub data Revision { corrected: Corrected?, replayed: Replay }
+pub data Revision { corrected: Corrected?, moved: List<MovedWicket>, replayed: Replay }
+
+// A delivery that dismissed one batter before the correction, and dismisses another after it.
+pub data MovedWicket { index: Size, before: Text, after: Text }
 
 pub fn Revision.new(original: Book, correction: Correction?) -> Revision {
   claim if succeeds { result.replayed.book.order == original.order }
@@ -48,9 +51,29 @@ pub fn Revision.new(original: Book, correction: Correction?) -> Revision {
     fails == goes_past_all_out(original.order, outcomes)
   }
 
+  earlier = if correction is none { [] } else { wickets_of(original) }
   var scorebook = original
   corrected = if correction is some(given) { some(given.apply(edit scorebook)) } else { none }
-  Revision { corrected, replayed: replay.replay(scorebook) }
+  replayed = replay.replay(scorebook)
+  Revision { corrected, moved: moved_wickets(earlier, replayed.wickets), replayed }
+}
+
+// A book that would be refused has no wickets to compare, though a correction may yet mend it.
+fn wickets_of(scorebook: Book) -> List<Wicket> {
+  replayed = replay.replay(scorebook) catch Problem(_) { return [] }
+  replayed.wickets
+}
+
+fn moved_wickets(before: [Wicket], after: [Wicket]) -> List<MovedWicket> {
+  var moved = List<MovedWicket>()
+  for now in after {
+    if before.first_where(wicket => wicket.index == now.index) is some(was)
+        and was.batter != now.batter {
+      moved.push(MovedWicket { index: now.index, before: was.batter, after: now.batter })
+    }
+  }
+
+  moved
 }
 
 // Whether `after` has the correction's result in place of one that wasn't certain, and still has

@@ -75,8 +75,8 @@ fn Figure.typed(self) -> Text {
 // The model numbers a score as ten times its runs, plus its wickets.
 fn spell_score(number: Int) -> Text { "{number / 10}/{number % 10}" }
 
-// `figures` has a list for each row.
-data Modeled { text: Text, figures: List<List<Figure>>, totals: Text }
+// `figures` has a list for each row, and `dismissed` a name for each row that has a wicket.
+data Modeled { text: Text, figures: List<List<Figure>>, dismissed: Map<Int, Text>, totals: Text }
 
 // The player whom the scorer saw dismissed on the delivery above these rows.
 fn seen_out(below: [Row]) -> Int? {
@@ -99,6 +99,7 @@ fn model(edit rows: List<Row>) -> Modeled? {
   var places: List<Int> = [0, 1, 2, 3, 4, 5]
   var runs = [0; 6], extras = 0, wickets = 0, balls = 0
   var text = "batters: {team.join(", ")}\n", figures = List<List<Figure>>()
+  var dismissed = Map<Int, Text>()
   var due_out: Int? = none  // Whom the laws dismissed on the last ball, until an out line is read.
   for index in 0..rows.size {
     victim = seen_out(rows[index + 1..])
@@ -118,6 +119,7 @@ fn model(edit rows: List<Row>) -> Modeled? {
         if ball.is_out and ball.leaves is some(which) {
           due_out = places[(end + which) % 2]
           if victim is some(player) { trade(edit places, player, (end + which) % 2) }
+          dismissed[index] = team[places[(end + which) % 2]]
         }
 
         if name.seen is none { name.scored = team[places[end]] }
@@ -162,7 +164,7 @@ fn model(edit rows: List<Row>) -> Modeled? {
   var totals = ""
   for player, name in team { totals.add("{name} {runs[player]} + ") }
   totals.add("extras {extras} = {runs.sum() + extras}/{wickets}\n")
-  Modeled { text, figures, totals }
+  Modeled { text, figures, dismissed, totals }
 }
 
 // The report's lists of what was rewritten and of what's contradicted, with their headings.
@@ -186,6 +188,17 @@ fn model_report(before: Modeled, after: Modeled) -> (Text, Text) {
   if rewrites != "" { rewrites = "Rewritten:\n" + rewrites }
   if contradictions != "" { contradictions = "Contradictions:\n" + contradictions }
   (rewrites, contradictions)
+}
+
+fn model_moves(before: Modeled, after: Modeled) -> Text {
+  var moves = ""
+  for index, was in before.dismissed {
+    if after.dismissed.get(index) is some(now) and now != was {
+      moves.add("  line {index + 2}: {was} -> {now}\n")
+    }
+  }
+
+  if moves == "" { "" } else { "Wickets moved:\n" + moves }
 }
 
 // Every book ends with these lines.
@@ -212,7 +225,8 @@ fn check_correction(given: [Row], index: Int, ball: Ball) {
   (rewrites, contradictions) = model_report(before, after)
   expect revised.replayed.book.typed() == after.text
   expect books.parse(after.text) == revised.replayed.book
-  expect report.describe(revised) == heading + rewrites + contradictions + after.totals
+  expect report.describe(revised)
+    == heading + rewrites + model_moves(before, after) + contradictions + after.totals
   expect report.has_contradictions(revised.replayed) == (contradictions != "")
 }
 

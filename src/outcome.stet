@@ -19,7 +19,8 @@ pub table Departure   | notation: Str | is_wicket: Bool | is_striker: Bool {
 pub data Outcome {
   call: Call = :legal,
   off_bat: Runs = 0,
-  byes: Runs = 0,         // Byes, leg byes, or the runs that were taken from a wide.
+  byes: Runs = 0,  // Byes, leg byes, or the runs that were taken from a wide.
+  are_leg_byes: Bool = false,
   penalty: Runs = 0,      // Awarded by the umpire, so nobody ran them.
   crossed: Bool = false,  // The batters changed ends once more than the runs show.
   departure: Departure? = none,
@@ -109,6 +110,7 @@ fn Outcome.add_part(edit self, part: Str) -> List<PartKind>? {
     }
     (_, "b" | "lb") => {
       @byes = count else 1
+      @are_leg_byes = unit == "lb"
       [:runs]
     }
     (_, "wd") => {

@@ -2,7 +2,8 @@ test "each part of the notation" {
   expect parse(".") == Outcome {}
   expect parse("0") == Outcome {}
   expect parse("4") == Outcome { off_bat: 4 }
-  expect parse(each("b", "1b", "lb", "1LB")) == Outcome { byes: 1 }
+  expect parse(each("b", "1b")) == Outcome { byes: 1 }
+  expect parse(each("lb", "1LB")) == Outcome { byes: 1, are_leg_byes: true }
   expect parse(each("wd", "1wd")) == Outcome { call: :wide }
   expect parse("5wd") == Outcome { call: :wide, byes: 4 }
   expect parse("nb") == Outcome { call: :no_ball }
@@ -16,7 +17,7 @@ test "each part of the notation" {
 
 test "parts combine in any order" {
   expect parse(each("nb+4", "4+nb")) == Outcome { call: :no_ball, off_bat: 4 }
-  expect parse("nb+2lb") == Outcome { call: :no_ball, byes: 2 }
+  expect parse("nb+2lb") == Outcome { call: :no_ball, byes: 2, are_leg_byes: true }
   expect parse("wd+W") == Outcome { call: :wide, departure: :striker_out }
   expect parse("1+Wn+x") == Outcome { off_bat: 1, crossed: true, departure: :non_striker_out }
 }
@@ -73,7 +74,7 @@ table Part        | typed: Str | takes: Str | meaning: Outcome {
   nought          | "0"        | "R"        | Outcome {}
   three           | "3"        | "R"        | Outcome { off_bat: 3 }
   bye             | "B"        | "R"        | Outcome { byes: 1 }
-  leg_byes        | "12lb"     | "R"        | Outcome { byes: 12 }
+  leg_byes        | "12lb"     | "R"        | Outcome { byes: 12, are_leg_byes: true }
   wide            | "wd"       | "CR"       | Outcome { call: :wide }
   wides           | "3Wd"      | "CR"       | Outcome { call: :wide, byes: 2 }
   no_ball         | "NB"       | "C"        | Outcome { call: :no_ball }
@@ -95,6 +96,7 @@ fn combined(parts: [Part]) -> Outcome? {
     call: if is_between_balls { :between_balls } else { call },
     off_bat: meanings.sum(each => each.off_bat),
     byes: meanings.sum(each => each.byes),
+    are_leg_byes: meanings.any(each => each.are_leg_byes),
     penalty: meanings.sum(each => each.penalty),
     crossed: meanings.any(each => each.crossed),
     departure: meanings.filter_map(each => each.departure).first(),

@@ -2,7 +2,7 @@
 import ./laws { Positions }
 import ./outcome { Departure, Outcome }
 
-const balls_per_over = 6
+pub const balls_per_over = 6
 
 // The batters' names, with the one who faces the first ball first.
 pub type BattingOrder = List<Text>
@@ -14,8 +14,9 @@ pub type BattingOrder = List<Text>
 pub type Innings {
   pub readonly striker: Text,
   pub readonly non_striker: Text,
-  pub readonly waiting: List<Text>,  // The first is next in.
-  pub readonly runs: Map<Text, Int>,
+  pub readonly waiting: List<Text>,   // The first is next in.
+  pub readonly retired: Set<Text>,    // Those who have been at neither end for a delivery since.
+  pub readonly runs: Map<Text, Int>,  // For all who have been at either end for a delivery.
   pub readonly extras: Int,
   pub readonly total: Int,
   pub readonly wickets: Int,
@@ -40,6 +41,7 @@ pub fn Innings.new(order: BattingOrder) -> Innings {
     striker: order[0],
     non_striker: order[1],
     waiting: copy order[2..],
+    retired: Set(),
     runs: Map(),
     extras: 0,
     total: 0,
@@ -54,6 +56,8 @@ pub spec fn Innings.positions(self) -> Positions {
 }
 
 pub fn Innings.runs_of(self, batter: Str) -> Int { @runs.get(batter) else 0 }
+
+pub fn Innings.has_batted(self, batter: Str) -> Bool { @runs.has(batter) }
 
 // Who would be out if the next delivery had this outcome.
 pub fn Innings.dismissed_by(self, outcome: Outcome) -> Text? {
@@ -137,6 +141,8 @@ pub fn Innings.play(edit self, outcome: Outcome) {
         or partner == old @non_striker)
   }
 
+  _ = @retired.swap_remove(@striker)
+  _ = @retired.swap_remove(@non_striker)
   @add_runs(outcome)
 
   // The new batter goes in first, and so ends up wherever the one who left was running to.
@@ -150,13 +156,20 @@ pub fn Innings.play(edit self, outcome: Outcome) {
 
 fn Innings.add_runs(edit self, outcome: Outcome) {
   @runs[@striker] = @runs_of(@striker) + outcome.off_bat
+  _ = @runs.get_or_insert(@non_striker, 0)
   @extras += outcome.extras()
   @total += outcome.off_bat + outcome.extras()
 }
 
 fn Innings.replace_batter(edit self, departure: Departure) {
   edit batter = if departure.is_striker { @striker } else { @non_striker }
-  if departure.is_wicket { @wickets += 1 } else { @waiting.push(batter) }
+  if departure.is_wicket {
+    @wickets += 1
+  } else {
+    @waiting.push(batter)
+    @retired.add(batter)
+  }
+
   if @waiting.is_empty() { @is_all_out = true } else { batter = @waiting.remove(0) }
 }
 

@@ -16,13 +16,19 @@ pub fn check_has_wicket(above: [Line]) {
   fail Problem { line_number: above.size + 1, message }
 }
 
+// The out line of the delivery at this index, with its own index.
+pub fn find(lines: [Line], index: Size) -> (Size, Dismissal)? {
+  at = index + 1 + try lines[index + 1..].find_where(is_delivery_or_out_line)
+  :dismissal(dismissal) = lines[at].entry else return none
+  (at, dismissal)
+}
+
 // The certain name on the out line of the delivery at this index, if it has a wicket. The out line
 // is refused if it can't fit with the batter who was seen to face the ball.
 pub fn seen_out(lines: [Line], index: Size) -> Text? {
   :delivery(delivery) = lines[index].entry else return none
   wicket = try delivery.outcome.wicket()
-  at = index + 1 + try lines[index + 1..].find_where(is_delivery_or_out_line)
-  :dismissal(Dismissal { batter, .. }) = lines[at].entry else return none
+  (at, Dismissal { batter, .. }) = try find(lines, index)
   if not batter.is_certain { return none }
 
   faced = delivery.batter

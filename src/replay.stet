@@ -12,8 +12,8 @@ import ./out_lines
 pub data Difference { column: Text, typed: Text, replayed: Text, is_certain: Bool }
 
 // `index` is that of the delivery's line. `expected` is who would have been out, if the scorer
-// hadn't seen who was.
-pub data Wicket { index: Size, batter: Text, expected: Text }
+// hadn't seen who was. `total` is the team's runs after the delivery.
+pub data Wicket { index: Size, ball: Text, batter: Text, expected: Text, total: Int }
 
 // `differences` has a list for each of the book's lines.
 pub type Replay {
@@ -125,16 +125,15 @@ fn replay_delivery(
       or contradicts(delivery.score, innings.score()))
 
   var differences = List<Difference>()
-  reconcile(edit delivery.ball, "ball", innings.next_ball(), edit differences)
+  ball = innings.next_ball()
+  reconcile(edit delivery.ball, "ball", ball, edit differences)
   if delivery.batter.is_certain {
     reconcile(edit delivery.batter, "batter", innings.striker, edit differences)
     innings.give_strike(delivery.batter.text)
   }
 
-  if innings.dismissed_by(delivery.outcome) is some(expected) {
-    if seen_out is some(batter) { innings.trade_for_wicket(batter, delivery.outcome) }
-    wickets.push(Wicket { index, batter: seen_out else expected, expected })
-  }
+  due_out = innings.dismissed_by(delivery.outcome)
+  if seen_out is some(batter) { innings.trade_for_wicket(batter, delivery.outcome) }
 
   // A derived name comes after the trades, since either of them can change who faces the ball.
   if not delivery.batter.is_certain {
@@ -143,6 +142,16 @@ fn replay_delivery(
 
   innings.play(delivery.outcome)
   reconcile(edit delivery.score, "score", innings.score(), edit differences)
+  if due_out is some(expected) {
+    wickets.push(Wicket {
+      index,
+      ball,
+      batter: seen_out else expected,
+      expected,
+      total: innings.total,
+    })
+  }
+
   differences
 }
 

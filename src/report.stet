@@ -1,5 +1,7 @@
 // What the scorer is told about a replay.
+import ./card { Batting, Card }
 import ./correction { Corrected }
+import ./innings { balls_per_over }
 import ./laws
 import ./replay { Difference, Replay }
 import ./revision { MovedWicket, Revision }
@@ -38,7 +40,7 @@ fn describe_moves(moved: [MovedWicket]) -> Text {
   section("Wickets moved", moves.join(""))
 }
 
-fn describe_contradictions(replayed: Replay) -> Text {
+pub fn describe_contradictions(replayed: Replay) -> Text {
   var contradictions = ""
   for index, on_line in replayed.differences {
     for difference in on_line {
@@ -67,4 +69,30 @@ fn describe_totals(replayed: Replay) -> Text {
   innings = replayed.innings
   batters = replayed.book.order.map(name => "{name} {innings.runs_of(name)}")
   "{batters.join(" + ")} + extras {innings.extras} = {innings.score()}\n"
+}
+
+pub fn describe_card(scorecard: Card) -> Text {
+  Card { batters, extras, total, legal_balls, wickets } = scorecard
+  var text = batters.map(describe_batting).join("")
+  text.add("Extras: {extras.total()} (b {extras.byes}, lb {extras.leg_byes}, wd {extras.wides}, ")
+  text.add("nb {extras.no_balls}, p {extras.penalties})\n")
+  overs = "{legal_balls / balls_per_over}.{legal_balls % balls_per_over}"
+  text.add("Total: {total}/{wickets.size} in {overs} overs\n")
+  for index, wicket in wickets {
+    text.add("Wicket {index + 1}: {wicket.batter}, at {wicket.total} on {wicket.ball}\n")
+  }
+
+  text
+}
+
+fn describe_batting(batting: Batting) -> Text {
+  Batting { name, runs, faced, status } = batting
+  ending = match status {
+    :did_not_bat => return "{name}: did not bat\n"
+    :not_out => "not out"
+    :retired => "retired"
+    :out(how) => if how.is_empty() { "out" } else { how }
+  }
+
+  "{name}: {runs} off {faced.balls} ({faced.fours}x4, {faced.sixes}x6), {ending}\n"
 }

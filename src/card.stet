@@ -1,6 +1,6 @@
 // The scorecard: the replay's figures for each batter, for each kind of extra and for each wicket.
 import unicode
-import ./book { Line }
+import ./book { Line, Problem }
 import ./out_lines
 import ./outcome { Outcome }
 import ./replay { Replay, Wicket }
@@ -31,6 +31,7 @@ pub data Extras {
 pub fn Card.new(replayed: Replay) -> Card {
   innings = replayed.innings
   lines = replayed.book.lines
+  check_nobody_returns(lines, replayed.wickets)
   faced = count_faced(lines)
   Card {
     batters: replayed.book.order.map(name => Batting {
@@ -47,6 +48,30 @@ pub fn Card.new(replayed: Replay) -> Card {
 }
 
 pub fn Extras.total(self) -> Int { @byes + @leg_byes + @wides + @no_balls + @penalties }
+
+// The replay lets a batter who was seen come back from being out, but no card could show that.
+fn check_nobody_returns(lines: [Line], wickets: [Wicket]) {
+  var delivery_index = 0  // An out line is about this delivery, so its wicket isn't an earlier one.
+  for index, line in lines {
+    named = match line.entry {
+      :delivery(delivery) => {
+        delivery_index = index
+        delivery.batter
+      }
+      :dismissal(dismissal) => dismissal.batter
+      :verbatim(_) | :tally(_) => continue
+    }
+
+    if not named.is_certain { continue }
+    if wickets.first_where(wicket => wicket.batter == named.text and wicket.index < delivery_index)
+        is some(wicket) {
+      fail Problem {
+        line_number: index + 1,
+        message: "{named.text} was already out on line {wicket.index + 1}",
+      }
+    }
+  }
+}
 
 fn status_of(replayed: Replay, name: Str) -> Status {
   if replayed.wickets.first_where(wicket => wicket.batter == name) is some(wicket) {

@@ -75,3 +75,25 @@ test "a wicket has the team's runs after its delivery, and that delivery's numbe
   expect card_for(". / . / . / . / . / 2+Wn / wd+W")[5..]
     == ["Total: 3/2 in 1.0 overs", "Wicket 1: Ben, at 2 on 0.6", "Wicket 2: Cal, at 3 on 1.1"]
 }
+
+fn refusal(short_lines: Str) -> Text {
+  _ = card_for(short_lines) catch problem {
+    return "{problem.line_number else 0}: {problem.message}"
+  }
+
+  "accepted"
+}
+
+test "there's no card if a batter is seen after he's out" {
+  seen = each("Asha! .", "Asha! 5p", "Asha! W / out: Asha!")
+  expect refusal("W / out: ? / . / {seen} / Asha! .") == "5: Asha was already out on line 2"
+  expect refusal("W / {each("W", "Wn", "Ben! Wn")} / out: Asha!")
+    == "4: Asha was already out on line 2"
+  expect refusal("W / out: Dev! / Wn / out: Dev!") == "5: Dev was already out on line 2"
+  expect refusal("W / Wn / Ben! . / Asha! .") == "4: Ben was already out on line 3"
+}
+
+test "his own wicket isn't an earlier one, and a derived name doesn't bring him back" {
+  expect refusal(each("Asha! W / out: Asha!", "W / Asha W / out: Asha", "R / Asha! ."))
+    == "accepted"
+}

@@ -3,9 +3,11 @@ import cli
 import io
 import system
 import ./book { Problem }
+import ./card { Card }
 import ./correction { Correction }
 import ./laws
 import ./layout
+import ./replay { Replay }
 import ./report
 import ./revision { Revision }
 
@@ -18,6 +20,7 @@ data Options {
 type Command =
   | correct(file: cli.File, ball: Text, result: Text)  // replace a ball's result, then replay
   | replay(file: cli.File)  // work out the names and totals again from the results
+  | card(file: cli.File)  // print the scorecard, and leave the file alone
 
 Options is cli.Cli { dry_run as "-n --dry-run", command as "COMMAND" }
 
@@ -27,7 +30,7 @@ const exit_report_lost: u8 = 3
 
 // There's no other way to a file, so the claims on these functions cover every command.
 claim never uses files except [revise_file]
-claim never uses revise_file except [run]
+claim never uses revise_file except [run, print_card]
 
 fn main() -> u8 {
   // The command that was typed is carried out once, and its exit code is the program's.
@@ -36,13 +39,24 @@ fn main() -> u8 {
       is_dry_run == options.dry_run and match options.command {
         :replay(named) => file == named and correction is none
         :correct(named, ball, typed) => file == named and correction == Correction(ball, typed)
+        :card(_) => false
       }
     }
   }
 
-  claim run.calls.size <= 1
+  claim before print_card(file) {
+    any cli.read<Options>(_, _, _, _, _) returned options {
+      options.command is :card(named) and file == named
+    }
+  }
+
+  claim run.calls.size + print_card.calls.size <= 1
   claim every run returned exit_code { result == exit_code }
-  claim run called or cli.read<Options> failed _ or (Correction.new failed _ and result == 2)
+  claim every print_card returned exit_code { result == exit_code }
+  claim run called
+    or print_card called
+    or cli.read<Options> failed _
+    or (Correction.new failed _ and result == 2)
 
   options = cli.read<Options>("scorebook") catch e { return cli.report(e) }
   match options.command {
@@ -51,6 +65,7 @@ fn main() -> u8 {
       correction = Correction(ball, result) catch e { return report_error(exit_refused, e.message) }
       run(file, correction, options.dry_run)
     }
+    :card(file) => print_card(file)
   }
 }
 
@@ -88,11 +103,31 @@ fn run(file: cli.File, correction: Correction?, is_dry_run: Bool) -> u8 {
   }
 
   ending = if is_dry_run { "Dry run: the file wasn't changed.\n" } else { "" }
-  io.write_stdout(report.describe(revised) + ending) catch e {
+  print_report(report.describe(revised) + ending, revised.replayed)
+}
+
+fn print_card(file: cli.File) -> u8 {
+  Revision { replayed, .. } = revise_file(file.path(), none, is_dry_run: true) catch e {
+    return match e {
+      io.Error(error) => report_error(exit_refused, "{error.unquoted()}")
+      Problem(problem) => report_error(exit_refused, locate(problem, file.text()))
+    }
+  }
+
+  scorecard = Card(replayed) catch problem {
+    return report_error(exit_refused, locate(problem, file.text()))
+  }
+
+  print_report(report.describe_card(scorecard) + report.describe_contradictions(replayed), replayed)
+}
+
+// Returns the exit code.
+fn print_report(text: Str, replayed: Replay) -> u8 {
+  io.write_stdout(text) catch e {
     return report_error(exit_report_lost, "the replay finished, but its report was lost: {e}")
   }
 
-  if report.has_contradictions(revised.replayed) { exit_contradicted } else { 0 }
+  if report.has_contradictions(replayed) { exit_contradicted } else { 0 }
 }
 
 fn revise_file(path: Path, correction: Correction?, is_dry_run: Bool) -> Revision {

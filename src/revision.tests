@@ -2,6 +2,7 @@
 // program. It keeps the batters at their ends of the pitch, and moves the bowling instead.
 import random
 import ./book as books
+import ./card { Card }
 import ./report
 
 const team = ["A", "B", "C", "D", "E", "F"]
@@ -15,6 +16,7 @@ table Ball | typed: Str | bat: Int | extras: Int | ran: Int | counts: Bool | lea
   two          | "2"      | 2 | 0 | 2 | true  | none | false
   three        | "3"      | 3 | 0 | 3 | true  | none | false
   four         | "4"      | 4 | 0 | 0 | true  | none | false
+  six          | "6"      | 6 | 0 | 0 | true  | none | false
   one_short    | "1+x"    | 1 | 0 | 2 | true  | none | false
   bye          | "b"      | 0 | 1 | 1 | true  | none | false
   leg_byes     | "2lb"    | 0 | 2 | 2 | true  | none | false
@@ -23,6 +25,7 @@ table Ball | typed: Str | bat: Int | extras: Int | ran: Int | counts: Bool | lea
   two_wides    | "2wd"    | 0 | 2 | 1 | false | none | false
   no_ball      | "nb"     | 0 | 1 | 0 | false | none | false
   no_ball_run  | "nb+1"   | 1 | 1 | 1 | false | none | false
+  no_ball_bye  | "nb+b"   | 0 | 2 | 1 | false | none | false
   bowled       | "W"      | 0 | 0 | 0 | true  | 0    | true
   stumped_wide | "wd+W"   | 0 | 1 | 0 | false | 0    | true
   run_out      | "1+Wn+x" | 1 | 0 | 2 | true  | 1    | true
@@ -75,8 +78,25 @@ fn Figure.typed(self) -> Text {
 // The model numbers a score as ten times its runs, plus its wickets.
 fn spell_score(number: Int) -> Text { "{number / 10}/{number % 10}" }
 
+// A delivery, with the batters at its ends after its trades. `seen` has the players who are named
+// as certain on it or on its out line, each with that line's number.
+data Logged {
+  line: Int,
+  ball: Ball,
+  number: Text,
+  ends: [Int; 2],
+  seen: List<(Int, Int)>,
+  how: Text = "out",
+}
+
 // `figures` has a list for each row, and `dismissed` a name for each row that has a wicket.
-data Modeled { text: Text, figures: List<List<Figure>>, dismissed: Map<Int, Text>, totals: Text }
+data Modeled {
+  text: Text,
+  figures: List<List<Figure>>,
+  dismissed: Map<Int, Text>,
+  totals: Text,
+  log: List<Logged>,
+}
 
 // The player whom the scorer saw dismissed on the delivery above these rows.
 fn seen_out(below: [Row]) -> Int? {
@@ -99,7 +119,7 @@ fn model(edit rows: List<Row>) -> Modeled? {
   var places: List<Int> = [0, 1, 2, 3, 4, 5]
   var runs = [0; 6], extras = 0, wickets = 0, balls = 0
   var text = "batters: {team.join(", ")}\n", figures = List<List<Figure>>()
-  var dismissed = Map<Int, Text>()
+  var dismissed = Map<Int, Text>(), log = List<Logged>()
   var due_out: Int? = none  // Whom the laws dismissed on the last ball, until an out line is read.
   for index in 0..rows.size {
     victim = seen_out(rows[index + 1..])
@@ -125,6 +145,14 @@ fn model(edit rows: List<Row>) -> Modeled? {
         if name.seen is none { name.scored = team[places[end]] }
         if name.seen is some(seen) and seen != team[places[end]] { return none }
 
+        log.push(Logged {
+          line: index + 2,
+          ball,
+          number: number.scored,
+          ends: [places[end], places[1 - end]],
+          seen: if delivery.batter is :seen(n) { [(Int(n) % 6, index + 2)] } else { [] },
+        })
+
         runs[places[end]] += ball.bat
         extras += ball.extras
         if ball.leaves is some(which) {
@@ -144,6 +172,10 @@ fn model(edit rows: List<Row>) -> Modeled? {
         name = Figure("dismissed batter", try due_out.take(), edit mark, n => team[n % 6])
         text.add("out: {name.typed()}{if index % 3 == 0 { "" } else { ", b Jones {index}" }}\t")
         figures.push([name])
+
+        edit wicket = log[log.size - 1]
+        if index % 3 != 0 { wicket.how = "b Jones {index}" }
+        if mark is :seen(n) { wicket.seen.push((Int(n) % 6, index + 2)) }
       }
       :counted(counted, mark) => {
         total = (runs.sum() + extras) * 10 + wickets
@@ -164,7 +196,7 @@ fn model(edit rows: List<Row>) -> Modeled? {
   var totals = ""
   for player, name in team { totals.add("{name} {runs[player]} + ") }
   totals.add("extras {extras} = {runs.sum() + extras}/{wickets}\n")
-  Modeled { text, figures, dismissed, totals }
+  Modeled { text, figures, dismissed, totals, log }
 }
 
 // The report's lists of what was rewritten and of what's contradicted, with their headings.
@@ -201,6 +233,58 @@ fn model_moves(before: Modeled, after: Modeled) -> Text {
   if moves == "" { "" } else { "Wickets moved:\n" + moves }
 }
 
+fn Logged.leaver(self) -> Int? { @ends[try @ball.leaves] }
+
+fn Logged.dismisses(self, player: Int) -> Bool { @ball.is_out and @leaver() == player }
+
+fn model_batting(log: [Logged], player: Int) -> Text {
+  last = log.last_where(each => each.ends.has(player)) else return "did not bat"
+  faced = log.filter(each => each.ends[0] == player).map(each => each.ball)
+  balls = faced.count(ball => ball.counts or ball.typed.contains("nb"))
+  ending = if last.dismisses(player) {
+    last.how
+  } else if last.leaver() == player {
+    "retired"
+  } else {
+    "not out"
+  }
+
+  "{faced.sum(ball => ball.bat)} off {balls} ({faced.count(ball => ball.bat == 4)}x4, "
+    + "{faced.count(ball => ball.bat == 6)}x6), {ending}"
+}
+
+// The card, or the line at which it's refused and why.
+fn model_card(log: [Logged]) -> Text {
+  var total = 0, falls = List<Text>()
+  for at, delivery in log {
+    for (player, line) in delivery.seen {
+      if log[..at].first_where(each => each.dismisses(player)) is some(wicket) {
+        return "{line}: {team[player]} was already out on line {wicket.line}"
+      }
+    }
+
+    total += delivery.ball.bat + delivery.ball.extras
+    if delivery.ball.is_out and delivery.leaver() is some(player) {
+      falls.push("Wicket {falls.size + 1}: {team[player]}, at {total} on {delivery.number}\n")
+    }
+  }
+
+  var text = ""
+  for player, name in team { text.add("{name}: {model_batting(log, player)}\n") }
+  balls = log.map(each => each.ball)
+  byes = balls.count(ball => ball is :bye | :no_ball_bye)
+  leg_byes = 2 * balls.count(ball => ball is :leg_byes)
+  wides = balls.filter(ball => ball.typed.contains("wd")).sum(ball => ball.extras)
+  no_balls = balls.count(ball => ball.typed.contains("nb"))
+  penalties = 5 * balls.count(ball => ball is :helmet | :penalty | :penalty_off)
+  legal = balls.count(ball => ball.counts)
+  text
+    + "Extras: {balls.sum(ball => ball.extras)} "
+    + "(b {byes}, lb {leg_byes}, wd {wides}, nb {no_balls}, p {penalties})\n"
+    + "Total: {total}/{falls.size} in {legal / 6}.{legal % 6} overs\n"
+    + falls.join("")
+}
+
 // Every book ends with these lines.
 fn closing_totals() -> List<Row> {
   subjects = List.filled_by(6, at => Counted.player(at)) + [Counted.extras, :total]
@@ -228,6 +312,12 @@ fn check_correction(given: [Row], index: Int, ball: Ball) {
   expect report.describe(revised)
     == heading + rewrites + model_moves(before, after) + contradictions + after.totals
   expect report.has_contradictions(revised.replayed) == (contradictions != "")
+
+  scorecard = report.describe_card(Card(revised.replayed)) catch problem {
+    "{problem.line_number else 0}: {problem.message}"
+  }
+
+  expect scorecard == model_card(after.log)
 }
 
 test "a corrected book is the one that the model would have scored" (

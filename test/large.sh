@@ -24,3 +24,16 @@ tail -n 1 out | grep -qF '= 200000/0'
 
 "$PROGRAM" replay book > out
 cmp expected book
+
+# Bert is on strike by then, so the out line's name is wrong, but a card leaves the file alone.
+printf '? ? W ?\nout: Asha, b Jones\n' >> book
+cp book expected
+"$PROGRAM" card book > out
+cmp expected book
+diff - out <<'CARD'
+Asha: 100000 off 100000 (0x4, 0x6), not out
+Bert: 100000 off 100001 (0x4, 0x6), b Jones
+Extras: 0 (b 0, lb 0, wd 0, nb 0, p 0)
+Total: 200000/1 in 33333.3 overs
+Wicket 1: Bert, at 200000 on 33333.3
+CARD

@@ -5,7 +5,7 @@ part well_formed, reading_back, rewriting
 import unicode
 import ./cell { Cell }
 import ./innings { BattingOrder }
-import ./layout { cell_text, delivery_text, entry_text, line_text, text_of }
+import ./layout { cell_text, delivery_text, dismissal_text, entry_text, line_text, text_of }
 import ./outcome { Outcome }
 
 const order_heading = "batters:"
@@ -271,21 +271,36 @@ pub fn parse_result(result: Cell) -> Outcome {
 
 fn is_out_line(body: Str) -> Bool { body.bytes.starts_with_no_case_ascii(dismissal_heading) }
 
-// No name has a comma in it, so the first one ends the name.
 fn parse_dismissal(body: Str, order: BattingOrder) -> Dismissal {
+  require is_out_line(body)
+  claim if succeeds { dismissal_text(result) == body }
+  claim if succeeds and is_plain(body) and are_names(order) { is_dismissal(result, order) }
+  claim every written: Dismissal {
+    if is_dismissal(written, order) and are_names(order) and body == dismissal_text(written) {
+      succeeds and result == written
+    }
+  } by {
+    dismissal_splits(body, written, order)
+  }
+
+  (label, name, how) = split_out_line(body)
+  if hides_a_line(how) { fail stray_line_break() }
+  if name.is_empty() {
+    fail problem("expected who was out, as in: out: {order[0]}, b Jones")
+  }
+
+  batter = Cell(name)
+  check(batter, order.has(batter.text), "in the batting order")
+  Dismissal { label, batter, how }
+}
+
+// Returns the label, the name and how. No name has a comma in it, so the first one ends the name.
+fn split_out_line(body: Str) -> (Str, Str, Str) {
   require is_out_line(body)
 
   rest = body[dismissal_heading.size..].trim_start()
   name_size = rest.find(',') else rest.size
-  how = rest[name_size..]
-  if hides_a_line(how) { fail stray_line_break() }
-  if name_size == 0 {
-    fail problem("expected who was out, as in: out: {order[0]}, b Jones")
-  }
-
-  batter = Cell(rest[..name_size])
-  check(batter, order.has(batter.text), "in the batting order")
-  Dismissal { label: body[..body.size - rest.size], batter, how }
+  (body[..body.size - rest.size], rest[..name_size], rest[name_size..])
 }
 
 fn parse_tally(body: Str, order: BattingOrder) -> Tally {

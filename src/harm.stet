@@ -2,12 +2,13 @@
 // if the rules there shared a mistake with the code.
 import ./book { Delivery, Line }
 import ./innings { BattingOrder }
-import ./laws { Positions, positions_after }
+import ./laws { Positions, positions_after, positions_before, seen_out }
 import ./outcome { Outcome }
 import ./replay { Replay }
 
 // From one delivery to the next, the name changes just when the batters swapped an odd number of
 // times. That's so even if the first name was one that she saw, and the replay had another.
+// Only a batter whom she saw on the second, or saw dismissed on it, has a say against that.
 pub proof fn strike_follows_the_runs(replayed: Replay, typed: [Line], first: Int, second: Int) {
   require replayed.follows_laws(typed), 0 <= first < second < typed.size
   require every line in replayed.book.lines[first + 1..second] { line.entry is not :delivery(_) }
@@ -16,14 +17,15 @@ pub proof fn strike_follows_the_runs(replayed: Replay, typed: [Line], first: Int
   claim if lines[first].entry is :delivery(this)
       and lines[second].entry is :delivery(next)
       and this.outcome.departure is none
-      and not next.batter.is_certain {
+      and not next.batter.is_certain
+      and seen_out(lines[second + 1..]) is none {
     ends_over = this.outcome.call == :legal and lines[..=first].count(laws.is_legal_ball) % 6 == 0
     ran_odd = ((this.outcome.off_bat + this.outcome.byes) % 2 == 1) != this.outcome.crossed
     (next.batter.text != this.batter.text) == (ran_odd != ends_over)
   }
 
   nobody_moves_between_deliveries(replayed.book.order, lines, first + 1, second)
-  nobody_is_in_two_places(replayed.book.order, lines[..first])
+  nobody_is_in_two_places(replayed.book.order, lines[..first], none)
 }
 
 // An over ends after six legal balls that were really bowled, whatever is written between them.
@@ -50,8 +52,8 @@ pub proof fn nothing_is_bowled_between_balls(replayed: Replay, typed: [Line], at
   spec lines = replayed.book.lines
   claim if lines[at].entry is :delivery(this) and laws.is_between_balls(this.result.text) {
     Outcome { penalty, departure, .. } = this.outcome
-    before = positions_after(order, lines[..at]).facing(this.batter.text)
-    after = positions_after(order, lines[..=at])
+    before = positions_before(order, lines, at).facing(this.batter.text)
+    after = positions_before(order, lines, at + 1)
     laws.runs_scored(lines[at]) == penalty
       and laws.extras_on(lines[at]) == penalty
       and not laws.takes_wicket(lines[at])
@@ -73,8 +75,11 @@ pub proof fn the_team_adds_up(replayed: Replay, typed: [Line]) {
   claim order.sum(name => replayed.innings.runs_of(name)) + replayed.innings.extras
     == replayed.innings.total
 
-  prove every at in 0..lines.size { order.has(positions_after(order, lines[..at]).striker) } by {
-    only_team_bats(order, lines[..at])
+  prove every at in 0..lines.size {
+    if lines[at].entry is :delivery(delivery) { order.has(delivery.batter.text) }
+  } by {
+    only_team_bats(order, lines[..at], none)
+    only_team_is_seen_out(order, lines[at + 1..])
   }
 
   runs_add_up(order, lines)
@@ -82,16 +87,17 @@ pub proof fn the_team_adds_up(replayed: Replay, typed: [Line]) {
 
 pub spec fn only_sees_team(order: BattingOrder, lines: [Line]) -> Bool {
   every line in lines {
-    if line.entry is :delivery(Delivery { batter, .. }) and batter.is_certain {
-      order.has(batter.text)
-    }
+    (line.entry is not :delivery(Delivery { batter, .. })
+        or not batter.is_certain
+        or order.has(batter.text))
+      and (laws.seen_on(line) is not some(name) or order.has(name))
   }
 }
 
 proof fn nobody_moves_between_deliveries(order: BattingOrder, lines: [Line], from: Int, to: Int) {
   require 0 <= from <= to <= lines.size
   require every line in lines[from..to] { line.entry is not :delivery(_) }
-  claim positions_after(order, lines[..to]) == positions_after(order, lines[..from])
+  claim positions_before(order, lines, to) == positions_before(order, lines, from)
 
   if from < to { nobody_moves_between_deliveries(order, lines, from, to - 1) }
 }
@@ -103,20 +109,40 @@ spec fn are_apart(positions: Positions) -> Bool {
   }
 }
 
-proof fn nobody_is_in_two_places(order: BattingOrder, lines: [Line]) {
-  claim are_apart(positions_after(order, lines))
+proof fn nobody_is_in_two_places(order: BattingOrder, lines: [Line], seen: [u8]?) {
+  claim are_apart(positions_after(order, lines, seen))
 
-  if lines.size > 0 { nobody_is_in_two_places(order, lines[..lines.size - 1]) }
+  last = lines.last() else return
+  nobody_is_in_two_places(order, lines[..lines.size - 1], seen)
+  nobody_is_in_two_places(order, lines[..lines.size - 1], laws.seen_on(last))
 }
 
-proof fn only_team_bats(order: BattingOrder, lines: [Line]) {
-  require only_sees_team(order, lines)
+proof fn only_team_is_seen_out(order: BattingOrder, below: [Line]) {
+  require only_sees_team(order, below)
+  claim if seen_out(below) is some(name) { order.has(name) }
+
+  if below.size > 0 { only_team_is_seen_out(order, below[1..]) }
+}
+
+pub proof fn only_team_is_due_out(order: BattingOrder, lines: [Line]) {
+  require only_sees_team(order, lines), lines.any(laws.takes_wicket)
+  claim order.has(laws.due_out(order, lines))
+
+  above = lines[..lines.size - 1]
+  only_team_bats(order, above, none)
+  if not laws.takes_wicket(lines[above.size]) { only_team_is_due_out(order, above) }
+}
+
+proof fn only_team_bats(order: BattingOrder, lines: [Line], seen: [u8]?) {
+  require only_sees_team(order, lines), seen is not some(name) or order.has(name)
   claim {
-    Positions { striker, non_striker, waiting } = positions_after(order, lines)
+    Positions { striker, non_striker, waiting } = positions_after(order, lines, seen)
     order.has(striker) and order.has(non_striker) and every name in waiting { order.has(name) }
   }
 
-  if lines.size > 0 { only_team_bats(order, lines[..lines.size - 1]) }
+  last = lines.last() else return
+  only_team_bats(order, lines[..lines.size - 1], seen)
+  only_team_bats(order, lines[..lines.size - 1], laws.seen_on(last))
 }
 
 proof fn runs_add_up(order: BattingOrder, lines: [Line]) {

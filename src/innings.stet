@@ -100,6 +100,10 @@ pub fn Innings.give_strike(edit self, batter: Str) {
 
 // Has `batter` trade places with whoever this outcome would dismiss, as `give_strike` does.
 pub fn Innings.trade_for_wicket(edit self, batter: Str, outcome: Outcome) {
+  claim @runs == old @runs and @extras == old @extras and @legal_balls == old @legal_balls
+  claim @wickets == old @wickets and @is_all_out == old @is_all_out
+  claim @positions() == (old self).positions().about_to_lose(batter, outcome)
+
   wicket = outcome.wicket() else return
   if not wicket.is_striker { @swap_batters() }
   @give_strike(batter)

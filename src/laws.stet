@@ -3,7 +3,7 @@
 import ./book { Book, Delivery, Line }
 import ./cell { Cell }
 import ./innings { BattingOrder }
-import ./outcome { Outcome }
+import ./outcome { Departure, Outcome }
 
 // What the rules give for a cell, and what the report calls that cell.
 pub spec data Figure { column: [u8], text: [u8] }
@@ -11,21 +11,26 @@ pub spec data Figure { column: [u8], text: [u8] }
 // The cells that the replay derives unless they're certain, from left to right.
 pub spec fn cells(line: Line) -> [Cell] {
   match line.entry {
-    :verbatim(_) | :dismissal(_) => []
+    :verbatim(_) => []
     :delivery(delivery) => [delivery.ball, delivery.batter, delivery.score]
+    :dismissal(dismissal) => [dismissal.batter]
     :tally(tally) => [tally.figure]
   }
 }
 
-// A figure for each of `cells(line)`, given all the lines above it.
-pub spec fn figures(order: BattingOrder, above: [Line], line: Line) -> [Figure] {
+// A figure for each of `cells(line)`, given all the lines above it, and `seen_out` of those below.
+pub spec fn figures(order: BattingOrder, above: [Line], line: Line, seen: [u8]?) -> [Figure] {
   match line.entry {
-    :verbatim(_) | :dismissal(_) => []
-    :delivery(_) => [
+    :verbatim(_) => []
+    :delivery(delivery) => [
       Figure { column: "ball", text: spell_ball(above.count(is_legal_ball)) },
-      Figure { column: "batter", text: positions_after(order, above).striker },
+      Figure {
+        column: "batter",
+        text: positions_after(order, above, none).due_to_face(delivery, seen),
+      },
       Figure { column: "score", text: score(above + [line]) },
     ]
+    :dismissal(_) => [Figure { column: "dismissed batter", text: due_out(order, above) }]
     :tally(tally) => [
       match tally.subject {
         :batter(name) => Figure {
@@ -42,7 +47,9 @@ pub spec fn figures(order: BattingOrder, above: [Line], line: Line) -> [Figure] 
 // Whether the book has something marked as certain that isn't what the rules give.
 pub spec fn is_contradicted(scorebook: Book) -> Bool {
   Book { order, lines } = scorebook
-  any at, line in lines { contradicts(line, figures(order, lines[..at], line)) }
+  any at, line in lines {
+    contradicts(line, figures(order, lines[..at], line, seen_out(lines[at + 1..])))
+  }
 }
 
 pub spec fn contradicts(line: Line, due: [Figure]) -> Bool {
@@ -51,8 +58,71 @@ pub spec fn contradicts(line: Line, due: [Figure]) -> Bool {
   }
 }
 
-// Whether there's a delivery after all but one of the batters are out. `outcomes` has an item for
-// each line, as from `outcome_on`.
+// `outcomes` has an item for each line, as from `outcome_on`, and stands in for the lines' own.
+pub spec fn is_refused(order: BattingOrder, lines: [Line], outcomes: [Outcome?]) -> Bool {
+  goes_past_all_out(order, outcomes) or has_misfit(lines, outcomes)
+}
+
+pub spec fn has_misfit(lines: [Line], outcomes: [Outcome?]) -> Bool {
+  any at, outcome in outcomes {
+    at < lines.size
+      and (is_stray(lines[at], lines[..at], outcomes)
+        or clashes(lines[at], outcome, seen_out(lines[at + 1..])))
+  }
+}
+
+// Whether it's an out line whose delivery is missing, has no wicket or has another out line.
+pub spec fn is_stray(line: Line, above: [Line], outcomes: [Outcome?]) -> Bool {
+  line.entry is :dismissal(_)
+    and not (above.find_last_where(is_delivery_or_out_line) is some(at)
+      and at < outcomes.size
+      and outcomes[at] is some(outcome)
+      and is_wicket(outcome))
+}
+
+// Whether a batter was seen to face the ball, and another to be out for W, or the same for Wn.
+pub spec fn clashes(line: Line, outcome: Outcome?, seen: [u8]?) -> Bool {
+  line.entry is :delivery(delivery)
+    and outcome is some(played)
+    and names_clash(delivery.batter, played, seen)
+}
+
+pub spec fn names_clash(batter: Cell, outcome: Outcome, seen: [u8]?) -> Bool {
+  batter.is_certain
+    and seen is some(name)
+    and outcome.departure
+      == if batter.text == name { Departure.non_striker_out } else { Departure.striker_out }
+}
+
+pub spec fn is_delivery_or_out_line(line: Line) -> Bool {
+  line.entry is :delivery(_) | :dismissal(_)
+}
+
+// The certain name on the out line of the delivery that's just above these lines.
+pub spec fn seen_out(below: [Line]) -> [u8]? {
+  first = below.first() else return none
+  if is_delivery_or_out_line(first) { seen_on(first) } else { seen_out(below[1..]) }
+}
+
+pub spec fn seen_on(line: Line) -> [u8]? {
+  :dismissal(dismissal) = line.entry else return none
+  if dismissal.batter.is_certain { dismissal.batter.text } else { none }
+}
+
+// Who'd have been out on the last wicket in these lines, but for a certain name on its out line.
+pub spec fn due_out(order: BattingOrder, lines: [Line]) -> [u8] {
+  last = lines.last() else return []
+  above = lines[..lines.size - 1]
+  if takes_wicket(last) { dismissed(order, above, last, none) } else { due_out(order, above) }
+}
+
+// Who's out on a line that takes a wicket.
+pub spec fn dismissed(order: BattingOrder, above: [Line], line: Line, seen: [u8]?) -> [u8] {
+  :delivery(delivery) = line.entry else return []
+  positions_after(order, above, none).after_trades(delivery, seen).dismissed_by(delivery.outcome)
+}
+
+// Whether there's a delivery after all but one of the batters are out.
 pub spec fn goes_past_all_out(order: BattingOrder, outcomes: [Outcome?]) -> Bool {
   any at, outcome in outcomes {
     outcome is not none
@@ -115,23 +185,59 @@ pub spec fn takes_wicket(line: Line) -> Bool {
 // Where the batters are. The first of `waiting` is next in.
 pub spec data Positions { striker: [u8], non_striker: [u8], waiting: [[u8]] }
 
-// Only the results and the batters who were seen have a say in this.
-pub spec fn positions_after(order: BattingOrder, lines: [Line]) -> Positions {
+// Only the results and the batters who were seen have a say in this. `seen` is `seen_out` of
+// the lines that follow, since an out line has its say before the delivery above it.
+pub spec fn positions_after(order: BattingOrder, lines: [Line], seen: [u8]?) -> Positions {
   last = lines.last()
     else return Positions { striker: order[0], non_striker: order[1], waiting: order[2..] }
   above = lines[..lines.size - 1]
-  before = positions_after(order, above)
+  before =
+    positions_after(order, above, if is_delivery_or_out_line(last) { seen_on(last) } else { seen })
   :delivery(delivery) = last.entry else return before
-  before.after_delivery(delivery, above.count(is_legal_ball))
+  before.after_delivery(delivery, seen, above.count(is_legal_ball))
+}
+
+pub spec fn positions_before(order: BattingOrder, lines: [Line], at: Int) -> Positions {
+  require 0 <= at <= lines.size
+
+  positions_after(order, lines[..at], seen_out(lines[at..]))
 }
 
 pub spec fn Positions.after_delivery(
   self,
   delivery: Delivery,
+  seen: [u8]?,
   legal_balls_before: Int,
 ) -> Positions {
+  @after_trades(delivery, seen).after_ball(delivery.outcome, legal_balls_before)
+}
+
+// First a batter who was seen on the ball has the strike, and then one who was seen out trades.
+pub spec fn Positions.after_trades(self, delivery: Delivery, seen: [u8]?) -> Positions {
   ready = if delivery.batter.is_certain { @facing(delivery.batter.text) } else { self }
-  ready.after_ball(delivery.outcome, legal_balls_before)
+  if seen is some(name) { ready.about_to_lose(name, delivery.outcome) } else { ready }
+}
+
+// A certain batter is held against the striker before the trades, and a derived one comes after.
+pub spec fn Positions.due_to_face(self, delivery: Delivery, seen: [u8]?) -> [u8] {
+  if delivery.batter.is_certain { @striker } else { @after_trades(delivery, seen).striker }
+}
+
+pub spec fn Positions.dismissed_by(self, wicket: Outcome) -> [u8] {
+  if wicket.departure == :non_striker_out { @non_striker } else { @striker }
+}
+
+// The batter who was seen dismissed trades places with whoever would have been.
+pub spec fn Positions.about_to_lose(self, seen: [u8], outcome: Outcome) -> Positions {
+  match outcome.departure {
+    some(:striker_out) => @facing(seen)
+    some(:non_striker_out) => Positions {
+      striker: if @striker == seen { @non_striker } else { @striker },
+      non_striker: seen,
+      waiting: @waiting.map(name => if name == seen { @non_striker } else { name }),
+    }
+    else => self
+  }
 }
 
 // The batter who was seen trades places with the striker.

@@ -1,8 +1,13 @@
 // Pairs each out line with its delivery, and refuses one that doesn't fit.
 import ./book { Dismissal, Line, Problem }
+import ./laws
 
 // Refuses an out line below these lines, unless it's the first for a delivery that has a wicket.
 pub fn check_has_wicket(above: [Line]) {
+  claim succeeds
+    == (above.find_last_where(laws.is_delivery_or_out_line) is some(at)
+      and laws.takes_wicket(above[at]))
+
   message = if above.last_where(is_delivery_or_out_line) is not some(line) {
     "an out line needs a delivery above it"
   } else if line.entry is not :delivery(delivery) {
@@ -26,6 +31,14 @@ pub fn find(lines: [Line], index: Size) -> (Size, Dismissal)? {
 // The certain name on the out line of the delivery at this index, if it has a wicket. The out line
 // is refused if it can't fit with the batter who was seen to face the ball.
 pub fn seen_out(lines: [Line], index: Size) -> Text? {
+  require index < lines.size
+  spec seen = laws.seen_out(lines[index + 1..])
+  claim fails == laws.clashes(lines[index], laws.outcome_on(lines[index]), seen)
+  claim if succeeds {
+    if laws.takes_wicket(lines[index]) { result == seen } else { result is none }
+  }
+
+  proof seen_out_is_on_the_next(lines[index + 1..])
   :delivery(delivery) = lines[index].entry else return none
   wicket = try delivery.outcome.wicket()
   (at, Dismissal { batter, .. }) = try find(lines, index)
@@ -42,3 +55,28 @@ pub fn seen_out(lines: [Line], index: Size) -> Text? {
 }
 
 fn is_delivery_or_out_line(line: Line) -> Bool { line.entry is :delivery(_) | :dismissal(_) }
+
+pub proof fn seen_out_is_on_the_next(below: [Line]) {
+  claim laws.seen_out(below)
+    == if below.find_where(laws.is_delivery_or_out_line) is some(at) {
+      laws.seen_on(below[at])
+    } else {
+      none
+    }
+
+  if below.size > 0 { seen_out_is_on_the_next(below[1..]) }
+}
+
+// Only the kinds of the lines and the certain names on out lines have a say in `seen_out`.
+pub proof fn same_seen_out(left: [Line], right: [Line], from: Int) {
+  require 0 <= from <= left.size == right.size
+  require every at, line in left {
+    laws.is_delivery_or_out_line(line) == laws.is_delivery_or_out_line(right[at])
+      and laws.seen_on(line) == laws.seen_on(right[at])
+  }
+
+  decreases left.size - from
+  claim laws.seen_out(left[from..]) == laws.seen_out(right[from..])
+
+  if from < left.size { same_seen_out(left, right, from + 1) }
+}

@@ -73,6 +73,24 @@ proof fn delivery_splits(body: Str, delivery: Delivery, order: BattingOrder) {
   cell_reads_back(split_last_cell(before_score).0, batter)
 }
 
+proof fn dismissal_splits(body: Str, dismissal: Dismissal, order: BattingOrder) {
+  require is_dismissal(dismissal, order), are_names(order), body == dismissal_text(dismissal)
+  claim {
+    (label, name, how) = split_out_line(body)
+    label == dismissal.label
+      and how == dismissal.how
+      and name.size > 0
+      and Cell(name) == dismissal.batter
+  }
+
+  spec named = cell_text(dismissal.batter)
+  prove is_name_text(dismissal.batter.text)
+  prove named.size > 0 and not is_space(named[0]) and not named.has(',')
+  prove body[dismissal_heading.size..].trim_start() == named + dismissal.how
+  prove split_out_line(body).1 == named
+  cell_reads_back(split_out_line(body).1, dismissal.batter)
+}
+
 proof fn tally_splits(body: Str, tally: Tally, order: BattingOrder) {
   require is_tally(tally, order), body == tally.label + cell_text(tally.figure)
   claim split_last_cell(body).0 == tally.label and split_last_cell(body).1 == tally.figure
@@ -80,10 +98,16 @@ proof fn tally_splits(body: Str, tally: Tally, order: BattingOrder) {
   last_cell_reads_back(body, tally.label, tally.figure)
 }
 
-// A delivery or a total can't be mistaken for any other kind of line.
+// A delivery, an out line or a total can't be mistaken for any other kind of line.
 proof fn entry_starts_plainly(entry: Entry, order: BattingOrder) {
   claim if is_entry(entry, order, true) and are_names(order) and entry is not :verbatim(_) {
     entry_text(entry).first() is some(first)
-      and if entry is :tally(_) { first == '=' } else { first is '0'..='9' | '?' }
+      and if entry is :tally(_) {
+        first == '='
+      } else if entry is :dismissal(_) {
+        first is 'o' | 'O'
+      } else {
+        first is '0'..='9' | '?'
+      }
   }
 }

@@ -4,7 +4,7 @@ part replay_spelling
 import ./book { Book, Delivery, Dismissal, Line, Problem, Tally }
 import ./cell { Cell, keeps_gap }
 import ./innings { BattingOrder, Innings }
-import ./laws { Figure, cells, figures, runs_scored }
+import ./laws { Figure, cells, figures, positions_after, runs_scored }
 import ./out_lines
 
 // A cell that the replay disagreed with. If it's certain, it's a contradiction and was kept.
@@ -26,11 +26,14 @@ pub type Replay {
   claim @differences.size == @book.lines.size
   claim every at, line in @book.lines {
     @differences[at].any(difference => difference.is_certain)
-      == laws.contradicts(line, figures(@book.order, @book.lines[..at], line))
+      == laws.contradicts(line, figures(@book.order, @book.lines[..at], line, none))
   }
+  claim are_wickets_of(@book.lines, @wickets)
+  claim if @wickets.last() is some(last) { last.expected == laws.due_out(@book.order, @book.lines) }
 
 pub fn replay(original: Book) -> Replay {
-  claim fails == laws.goes_past_all_out(original.order, original.lines.map(laws.outcome_on))
+  claim fails
+    == laws.is_refused(original.order, original.lines, original.lines.map(laws.outcome_on))
   claim if succeeds { result.book.order == original.order }
   claim if succeeds { result.book.lines.size == original.lines.size }
   claim if succeeds {
@@ -40,6 +43,10 @@ pub fn replay(original: Book) -> Replay {
   // No run is lost or made up, whatever the scorer saw.
   claim if succeeds { result.innings.total == original.lines.sum(runs_scored) }
   claim if succeeds { result.follows_laws(original.lines) }
+  claim if succeeds {
+    result.innings.positions() == positions_after(original.order, result.book.lines, none)
+  }
+
   claim if succeeds and original.is_well_formed() { result.book.is_well_formed() }
 
   var replayed = Replay {
@@ -49,9 +56,28 @@ pub fn replay(original: Book) -> Replay {
     innings: Innings(original.order),
   }
 
+  spec outcomes = original.lines.map(laws.outcome_on)
   for index, line in original.lines {
-    // Each line is scored from those above it, so a later line can't make an earlier one wrong.
-    invariant replayed.follows_laws(original.lines[..index])
+    // Each line is scored from those above it and from its out line as that was typed, so a later
+    // line can't make an earlier one wrong.
+    invariant replayed.book.lines.size == index
+      and replayed.is_scored_with(original.lines, original.lines)
+    invariant replayed.book.order == original.order
+    invariant every at in 0..index { is_preserved(original.lines[at], replayed.book.lines[at]) }
+    invariant replayed.innings.positions() == positions_after(
+      original.order,
+      replayed.book.lines,
+      laws.seen_out(original.lines[index..]),
+    )
+    invariant every at in 0..index {
+      not laws.is_stray(original.lines[at], original.lines[..at], outcomes)
+        and not laws.clashes(
+          original.lines[at],
+          outcomes[at],
+          laws.seen_out(original.lines[at + 1..]),
+        )
+    }
+
     invariant replayed.innings.wickets == original.lines[..index].count(laws.takes_wicket)
     invariant every at in 0..index {
       if original.lines[at].entry is :delivery(_) {
@@ -66,6 +92,12 @@ pub fn replay(original: Book) -> Replay {
     replayed.add_line(line, out_lines.seen_out(original.lines, index))
   }
 
+  prove every at in 0..=original.lines.size {
+    laws.seen_out(original.lines[at..]) == laws.seen_out(replayed.book.lines[at..])
+  } by {
+    out_lines.same_seen_out(original.lines, replayed.book.lines, at)
+  }
+
   proof writes_well_formed(original, replayed)
   replayed
 }
@@ -73,13 +105,33 @@ pub fn replay(original: Book) -> Replay {
 // `seen_out` is the batter whom the scorer saw dismissed, if the line is a delivery that has one.
 fn Replay.add_line(edit self, typed: Line, seen_out: Text?) {
   require not (@innings.is_all_out and typed.entry is :delivery(_))
+  proved require not laws.clashes(typed, laws.outcome_on(typed), seen_out)
+  proved require typed.entry is not :delivery(_)
+    or @innings.positions() == positions_after(@book.order, @book.lines, none)
   claim @book.order == old @book.order
+  claim @innings.positions()
+    == if typed.entry is :delivery(_) {
+      positions_after(@book.order, @book.lines, seen_out)
+    } else {
+      (old @innings).positions()
+    }
+
+  claim if laws.takes_wicket(typed) {
+    @wickets.last() is some(wicket)
+      and @wickets == old @wickets + [wicket]
+      and wicket.index == (old @book.lines).size
+      and wicket.batter
+        == laws.dismissed(@book.order, old @book.lines, @book.lines[wicket.index], seen_out)
+  } else {
+    @wickets == old @wickets
+  }
+
   claim @book.lines.last() is some(line)
     and @differences.last() is some(differences)
     and @book.lines == old @book.lines + [line]
     and @differences == old @differences + [differences]
     and is_preserved(typed, line)
-    and is_replayed(typed, line, figures(@book.order, old @book.lines, line), differences)
+    and is_replayed(typed, line, figures(@book.order, old @book.lines, line, seen_out), differences)
 
   var line = typed
   @differences.push(match edit line.entry {
@@ -101,14 +153,15 @@ fn replay_delivery(
   seen_out: Text?,
 ) -> List<Difference> {
   require not innings.is_all_out
+  proved require not laws.names_clash(delivery.batter, delivery.outcome, seen_out)
 
-  // The line names the batter who was seen, or else the one on strike, and that's who gets its
-  // runs.
+  // The line names the batter who was seen, or else the one on strike after the trades, and
+  // that's who gets its runs.
   claim delivery.batter.text
     == if (old delivery).batter.is_certain {
       (old delivery).batter.text
     } else {
-      (old innings).striker
+      (old innings).positions().after_trades(old delivery, seen_out).striker
     }
 
   claim innings.runs_of(delivery.batter.text)
@@ -116,7 +169,7 @@ fn replay_delivery(
   claim delivery.score.is_certain or delivery.score.text == innings.score()
 
   claim innings.positions()
-    == (old innings).positions().after_delivery(delivery, (old innings).legal_balls)
+    == (old innings).positions().after_delivery(delivery, seen_out, (old innings).legal_balls)
 
   // A contradiction is reported just when something certain isn't what the replay has.
   claim result.any(difference => difference.is_certain)
@@ -189,20 +242,50 @@ fn after_all_out(line_number: Int) -> Problem {
   Problem { line_number, message: "a delivery after the last batter in the batting order is out" }
 }
 
-// Whether every line of the book is scored by the rules, and has a list of just those cells of
-// `typed` that said something else.
-pub spec fn Replay.follows_laws(self, typed: [Line]) -> Bool {
-  Book { order, lines } = @book
-  lines.size == typed.size and every at, line in lines {
-    is_replayed(typed[at], line, figures(order, lines[..at], line), @differences[at])
+// Whether there's one for each delivery that takes a wicket, in order, with its number and the
+// total.
+pub spec fn are_wickets_of(lines: [Line], wickets: [Wicket]) -> Bool {
+  wickets.size == lines.count(laws.takes_wicket) and every fallen, wicket in wickets {
+    wicket.index < lines.size
+      and laws.takes_wicket(lines[wicket.index])
+      and lines[..wicket.index].count(laws.takes_wicket) == fallen
+      and wicket.ball == laws.spell_ball(lines[..wicket.index].count(laws.is_legal_ball))
+      and wicket.total == lines[..=wicket.index].sum(runs_scored)
   }
 }
 
-// Whether the innings stands as it should after the book's last line.
+// Whether every line of the book is scored by the rules, and has a list of just those cells of
+// `typed` that said something else, and whether each wicket is against the batter that they give.
+pub spec fn Replay.follows_laws(self, typed: [Line]) -> Bool {
+  @book.lines.size == typed.size and @is_scored_with(typed, @book.lines)
+}
+
+// The out lines are taken from `whole`, since a book that's partly replayed may not have them yet.
+spec fn Replay.is_scored_with(self, typed: [Line], whole: [Line]) -> Bool {
+  Book { order, lines } = @book
+  lines.size <= typed.size == whole.size
+    and (every at, line in lines {
+      is_replayed(
+        typed[at],
+        line,
+        figures(order, lines[..at], line, laws.seen_out(whole[at + 1..])),
+        @differences[at],
+      )
+    })
+    and every wicket in @wickets {
+      wicket.batter == laws.dismissed(
+        order,
+        lines[..wicket.index],
+        lines[wicket.index],
+        laws.seen_out(whole[wicket.index + 1..]),
+      )
+    }
+}
+
+// Whether the innings' figures are as they should be after the book's last line.
 spec fn is_innings_of(scorebook: Book, innings: Innings) -> Bool {
   Book { order, lines } = scorebook
-  innings.positions() == laws.positions_after(order, lines)
-    and innings.total == lines.sum(runs_scored)
+  innings.total == lines.sum(runs_scored)
     and innings.extras == lines.sum(laws.extras_on)
     and innings.wickets == lines.count(laws.takes_wicket)
     and innings.is_all_out == (innings.wickets == order.size - 1)

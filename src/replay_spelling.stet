@@ -7,6 +7,10 @@ import ./harm
 proof fn writes_well_formed(original: Book, replayed: Replay) {
   require replayed.follows_laws(original.lines), replayed.book.order == original.order
   require every at, line in original.lines { is_preserved(line, replayed.book.lines[at]) }
+  require every at, line in replayed.book.lines {
+    line.entry is not :dismissal(_) or replayed.book.lines[..at].any(laws.takes_wicket)
+  }
+
   claim if original.is_well_formed() { replayed.book.is_well_formed() }
 
   if not original.is_well_formed() { return }
@@ -14,6 +18,7 @@ proof fn writes_well_formed(original: Book, replayed: Replay) {
   harm.the_team_adds_up(replayed, original.lines)
   prove every at, line in original.lines { books.is_rewritten(line, lines[at], order) } by {
     figures_are_numerals(order, lines, at)
+    if lines[at].entry is :dismissal(_) { harm.only_team_is_due_out(order, lines[..at]) }
   }
 
   books.stays_well_formed(original, replayed.book)
@@ -23,7 +28,7 @@ proof fn writes_well_formed(original: Book, replayed: Replay) {
 proof fn figures_are_numerals(order: BattingOrder, lines: [Line], at: Int) {
   require 0 <= at < lines.size <= Int.max_value(), lines.sum(runs_scored) <= Int.max_value()
 
-  spec due = figures(order, lines[..at], lines[at])
+  spec due = figures(order, lines[..at], lines[at], laws.seen_out(lines[at + 1..]))
   claim match lines[at].entry {
     :verbatim(_) | :dismissal(_) => true
     :delivery(_) =>

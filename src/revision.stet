@@ -2,7 +2,8 @@
 import ./book { Book, Line, Problem }
 import ./cell { keeps_gap }
 import ./correction { Corrected, Correction }
-import ./laws { goes_past_all_out, outcome_on }
+import ./laws { is_refused, outcome_on }
+import ./out_lines
 import ./replay { Replay, Wicket, is_preserved, keeps_certain }
 
 pub data Revision { corrected: Corrected?, moved: List<MovedWicket>, replayed: Replay }
@@ -39,21 +40,31 @@ pub fn Revision.new(original: Book, correction: Correction?) -> Revision {
     given.applies_to(original.lines, corrected.index)
   }
 
-  // Apart from that, the only reason to refuse is a delivery after the side is all out.
+  // Apart from that, it's refused just for a delivery after the side is all out, or an out line
+  // that doesn't fit the corrected results.
   spec outcomes = original.lines.map(outcome_on)
   claim if correction is some(given) {
     every at in 0..original.lines.size {
       if given.applies_to(original.lines, at) {
-        fails == goes_past_all_out(original.order, outcomes.with_item_at(at, given.outcome))
+        fails
+          == is_refused(original.order, original.lines, outcomes.with_item_at(at, given.outcome))
       }
     }
   } else {
-    fails == goes_past_all_out(original.order, outcomes)
+    fails == is_refused(original.order, original.lines, outcomes)
   }
 
   earlier = if correction is none { [] } else { wickets_of(original) }
   var scorebook = original
   corrected = if correction is some(given) { some(given.apply(edit scorebook)) } else { none }
+  prove scorebook.lines.map(outcome_on)
+    == if correction is some(given) and corrected is some(done) {
+      outcomes.with_item_at(done.index, given.outcome)
+    } else {
+      outcomes
+    }
+
+  proof only_results_differ(original.lines, scorebook.lines)
   replayed = replay.replay(scorebook)
   Revision { corrected, moved: moved_wickets(earlier, replayed.wickets), replayed }
 }
@@ -91,4 +102,26 @@ spec fn is_corrected(before: Line, after: Line, correction: Correction) -> Bool 
     and keeps_certain(was.ball, now.ball)
     and keeps_certain(was.batter, now.batter)
     and keeps_certain(was.score, now.score)
+}
+
+// A correction can't change which delivery an out line belongs to, or any name.
+proof fn only_results_differ(before: [Line], after: [Line]) {
+  require before.size == after.size
+  require every at, line in before {
+    line == after[at]
+      or (line.entry is :delivery(was)
+        and after[at].entry is :delivery(now)
+        and now.batter == was.batter)
+  }
+
+  claim laws.has_misfit(before, after.map(outcome_on))
+    == laws.has_misfit(after, after.map(outcome_on))
+
+  prove every at in 0..=before.size {
+    laws.seen_out(before[at..]) == laws.seen_out(after[at..])
+      and before[..at].find_last_where(laws.is_delivery_or_out_line)
+        == after[..at].find_last_where(laws.is_delivery_or_out_line)
+  } by {
+    out_lines.same_seen_out(before, after, at)
+  }
 }

@@ -84,7 +84,13 @@ spec fn last_gap(entry: Entry) -> [u8] {
   match entry {
     :verbatim(_) => []
     :delivery(delivery) => delivery.score.gap
-    :dismissal(dismissal) => dismissal.batter.gap
+    :dismissal(Dismissal { batter, how, .. }) => if how.size == 0 {
+      batter.gap
+    } else if is_space(how.bytes[how.size - 1]) {
+      how
+    } else {
+      []
+    }
     :tally(tally) => tally.figure.gap
   }
 }

@@ -1,6 +1,8 @@
 // The scorecard: the replay's figures for each batter, for each kind of extra and for each wicket.
 import unicode
-import ./book { Line, Problem }
+import ./book { Delivery, Line, Problem }
+import ./cell { Cell }
+import ./laws
 import ./out_lines
 import ./outcome { Outcome }
 import ./replay { Replay, Wicket }
@@ -29,6 +31,26 @@ pub data Extras {
 }
 
 pub fn Card.new(replayed: Replay) -> Card {
+  spec order = replayed.book.order
+  spec scored = replayed.book.lines
+  claim fails == is_seen_after_out(scored, replayed.wickets)
+  claim if succeeds {
+    result.total == scored.sum(laws.runs_scored)
+      and result.legal_balls == scored.count(laws.is_legal_ball)
+      and result.wickets == replayed.wickets
+      and are_extras_of(scored, result.extras)
+  }
+
+  claim if succeeds { result.batters.map(batting => batting.name) == order }
+  claim if succeeds {
+    every batting in result.batters {
+      batting.runs == laws.runs_of(scored, batting.name)
+        and is_faced_by(batting.name, scored, batting.faced)
+        and (batting.status is :out(_)) == replayed.wickets.any(each => each.batter == batting.name)
+        and (batting.status is not :did_not_bat or batting.runs == 0)
+    }
+  }
+
   innings = replayed.innings
   lines = replayed.book.lines
   check_nobody_returns(lines, replayed.wickets)
@@ -51,25 +73,26 @@ pub fn Extras.total(self) -> Int { @byes + @leg_byes + @wides + @no_balls + @pen
 
 // The replay lets a batter who was seen come back from being out, but no card could show that.
 fn check_nobody_returns(lines: [Line], wickets: [Wicket]) {
-  var delivery_index = 0  // An out line is about this delivery, so its wicket isn't an earlier one.
-  for index, line in lines {
-    named = match line.entry {
-      :delivery(delivery) => {
-        delivery_index = index
-        delivery.batter
-      }
-      :dismissal(dismissal) => dismissal.batter
-      :verbatim(_) | :tally(_) => continue
-    }
+  claim fails == is_seen_after_out(lines, wickets)
 
-    if not named.is_certain { continue }
-    if wickets.first_where(wicket => wicket.batter == named.text and wicket.index < delivery_index)
-        is some(wicket) {
-      fail Problem {
-        line_number: index + 1,
-        message: "{named.text} was already out on line {wicket.index + 1}",
-      }
+  for index, line in lines {
+    invariant every at in 0..index { not sees_one_who_is_out(lines, wickets, at) }
+
+    :delivery(delivery) = line.entry else continue
+    proof out_lines.seen_out_is_on_the_next(lines[index + 1..])
+    check_not_out(delivery.batter, index + 1, wickets, index)
+    if out_lines.find(lines, index) is some((at, dismissal)) {
+      check_not_out(dismissal.batter, at + 1, wickets, index)
     }
+  }
+}
+
+// Refuses a certain name of a batter who was out before the delivery at `index`.
+fn check_not_out(name: Cell, line_number: Int, wickets: [Wicket], index: Size) {
+  if name.is_certain
+      and wickets.first_where(each => each.batter == name.text and each.index < index)
+        is some(wicket) {
+    fail Problem { line_number, message: "{name.text} was already out on line {wicket.index + 1}" }
   }
 }
 
@@ -92,8 +115,14 @@ fn how_out(lines: [Line], index: Size) -> Text {
 
 // In a book that's been replayed, each delivery names the batter who faced it.
 fn count_faced(lines: [Line]) -> Map<Text, Faced> {
+  claim every name: Text { is_faced_by(name, lines, result.get(name) else Faced {}) }
+
   var by_batter = Map<Text, Faced>()
-  for line in lines {
+  for index, line in lines {
+    invariant every name: Text {
+      is_faced_by(name, lines[..index], by_batter.get(name) else Faced {})
+    }
+
     :delivery(delivery) = line.entry else continue
     edit faced = by_batter.get_or_insert(delivery.batter.text, Faced {})
     if delivery.outcome.call is :legal | :no_ball { faced.balls += 1 }
@@ -105,8 +134,12 @@ fn count_faced(lines: [Line]) -> Map<Text, Faced> {
 }
 
 fn count_extras(lines: [Line]) -> Extras {
+  claim are_extras_of(lines, result)
+
   var extras = Extras {}
-  for line in lines {
+  for index, line in lines {
+    invariant are_extras_of(lines[..index], extras)
+
     if line.entry is :delivery(delivery) { extras.add(delivery.outcome) }
   }
 
@@ -124,4 +157,30 @@ fn Extras.add(edit self, outcome: Outcome) {
 
   if outcome.call == :no_ball { @no_balls += 1 }
   @penalties += outcome.penalty
+}
+
+// Whether a certain name on a delivery, or on its out line, is of a batter who was out before it.
+pub spec fn is_seen_after_out(lines: [Line], wickets: [Wicket]) -> Bool {
+  any at in 0..lines.size { sees_one_who_is_out(lines, wickets, at) }
+}
+
+pub spec fn sees_one_who_is_out(lines: [Line], wickets: [Wicket], at: Int) -> Bool {
+  0 <= at < lines.size
+    and lines[at].entry is :delivery(Delivery { batter, .. })
+    and any wicket in wickets {
+      wicket.index < at
+        and ((batter.is_certain and batter.text == wicket.batter)
+          or laws.seen_out(lines[at + 1..]) == wicket.batter)
+    }
+}
+
+spec fn is_faced_by(name: [u8], lines: [Line], faced: Faced) -> Bool {
+  faced.balls == lines.count(line => laws.is_ball_faced(line, name))
+    and faced.fours == lines.count(line => laws.credit(line, name) == 4)
+    and faced.sixes == lines.count(line => laws.credit(line, name) == 6)
+}
+
+spec fn are_extras_of(lines: [Line], extras: Extras) -> Bool {
+  Extras { byes, leg_byes, wides, no_balls, penalties } = extras
+  byes + leg_byes + wides + no_balls + penalties == lines.sum(laws.extras_on)
 }

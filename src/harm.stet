@@ -1,10 +1,12 @@
 // What must never happen to the scorer, in her terms and not those of laws.stet. These would fail
 // if the rules there shared a mistake with the code.
 import ./book { Delivery, Line }
+import ./card { Card }
 import ./innings { BattingOrder }
 import ./laws { Positions, positions_after, positions_before, seen_out }
+import ./out_lines
 import ./outcome { Outcome }
-import ./replay { Replay }
+import ./replay { Replay, Wicket }
 
 // From one delivery to the next, the name changes just when the batters swapped an odd number of
 // times. That's so even if the first name was one that she saw, and the replay had another.
@@ -83,6 +85,130 @@ pub proof fn the_team_adds_up(replayed: Replay, typed: [Line]) {
   }
 
   runs_add_up(order, lines)
+}
+
+// The name on an out line is that of the batter who's out on its delivery, even if she saw one whom
+// the replay didn't have.
+pub proof fn the_batter_on_an_out_line_is_out(
+  replayed: Replay,
+  typed: [Line],
+  wicket: Wicket,
+  at: Int,
+) {
+  require replayed.follows_laws(typed), replayed.wickets.has(wicket), wicket.index < at < typed.size
+  require every line in replayed.book.lines[wicket.index + 1..at] {
+    not laws.is_delivery_or_out_line(line)
+  }
+
+  spec order = replayed.book.order
+  spec lines = replayed.book.lines
+  claim if lines[at].entry is :dismissal(dismissal) { dismissal.batter.text == wicket.batter }
+
+  out_lines.seen_out_is_on_the_next(lines[wicket.index + 1..])
+  due_out_stays(order, lines, wicket.index + 1, at)
+}
+
+proof fn due_out_stays(order: BattingOrder, lines: [Line], from: Int, to: Int) {
+  require 0 <= from <= to <= lines.size
+  require every line in lines[from..to] { line.entry is not :delivery(_) }
+  claim laws.due_out(order, lines[..to]) == laws.due_out(order, lines[..from])
+
+  if from < to { due_out_stays(order, lines, from, to - 1) }
+}
+
+// The batters' runs and the kinds of extras make a card's total, and each wicket is against a
+// batter who's on the card.
+pub proof fn a_card_adds_up(replayed: Replay, typed: [Line]) {
+  require replayed.follows_laws(typed), replayed.book.is_well_formed()
+
+  spec order = replayed.book.order
+  spec lines = replayed.book.lines
+  claim if Card(replayed) returns scorecard {
+    Card { batters, extras, total, .. } = scorecard
+    batters.sum(batting => batting.runs)
+        + extras.byes
+        + extras.leg_byes
+        + extras.wides
+        + extras.no_balls
+        + extras.penalties
+      == total
+  }
+
+  claim every wicket in replayed.wickets { order.has(wicket.batter) } by {
+    only_team_bats(order, lines[..wicket.index], none)
+    only_team_is_seen_out(order, lines[wicket.index + 1..])
+  }
+
+  prove only_sees_team(order, lines)
+  the_team_adds_up(replayed, typed)
+}
+
+// In a book that has a card, a batter who's out is at neither end for any later delivery. So he has
+// no more runs, and isn't out again.
+pub proof fn nobody_bats_once_out(replayed: Replay, typed: [Line], wicket: Wicket, at: Int) {
+  require replayed.follows_laws(typed), replayed.wickets.has(wicket), wicket.index < at < typed.size
+  require not card.is_seen_after_out(replayed.book.lines, replayed.wickets)
+
+  spec order = replayed.book.order
+  spec lines = replayed.book.lines
+  claim if lines[at].entry is :delivery(delivery) {
+    ends = positions_before(order, lines, at).after_trades(delivery, seen_out(lines[at + 1..]))
+    wicket.batter != ends.striker
+      and wicket.batter != ends.non_striker
+      and wicket.batter != delivery.batter.text
+  }
+
+  claim every later in replayed.wickets { later.index != at or later.batter != wicket.batter }
+
+  if lines[at].entry is not :delivery(_) { return }
+  prove lines[..=wicket.index].count(laws.takes_wicket) <= lines[..at].count(laws.takes_wicket)
+  leaves_when_out(order, lines, wicket.index)
+  prove every between in wicket.index + 1..=at {
+    not card.sees_one_who_is_out(lines, replayed.wickets, between)
+  }
+
+  stays_away(order, lines, wicket.batter, wicket.index + 1, at)
+}
+
+spec fn is_away(positions: Positions, batter: [u8]) -> Bool {
+  batter != positions.striker
+    and batter != positions.non_striker
+    and every name in positions.waiting { name != batter }
+}
+
+proof fn leaves_when_out(order: BattingOrder, lines: [Line], at: Int) {
+  require 0 <= at < lines.size, laws.takes_wicket(lines[at])
+  require lines[..=at].count(laws.takes_wicket) < order.size - 1
+  claim is_away(
+    positions_before(order, lines, at + 1),
+    laws.dismissed(order, lines[..at], lines[at], seen_out(lines[at + 1..])),
+  )
+
+  nobody_is_in_two_places(order, lines[..at], none)
+  each_wicket_takes_one(order, lines[..at], none)
+}
+
+proof fn each_wicket_takes_one(order: BattingOrder, lines: [Line], seen: [u8]?) {
+  claim positions_after(order, lines, seen).waiting.size
+    == max(order.size - 2 - lines.count(laws.takes_wicket), 0)
+
+  last = lines.last() else return
+  each_wicket_takes_one(order, lines[..lines.size - 1], seen)
+  each_wicket_takes_one(order, lines[..lines.size - 1], laws.seen_on(last))
+}
+
+proof fn stays_away(order: BattingOrder, lines: [Line], batter: [u8], from: Int, to: Int) {
+  require 0 <= from <= to <= lines.size, is_away(positions_before(order, lines, from), batter)
+  require every at in from..to {
+    if lines[at].entry is :delivery(delivery) {
+      (not delivery.batter.is_certain or delivery.batter.text != batter)
+        and seen_out(lines[at + 1..]) != batter
+    }
+  }
+
+  claim is_away(positions_before(order, lines, to), batter)
+
+  if from < to { stays_away(order, lines, batter, from, to - 1) }
 }
 
 pub spec fn only_sees_team(order: BattingOrder, lines: [Line]) -> Bool {

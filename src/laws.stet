@@ -148,6 +148,12 @@ pub spec fn credit(line: Line, batter: [u8]) -> Int {
   if delivery.batter.text == batter { delivery.outcome.off_bat } else { 0 }
 }
 
+pub spec fn is_ball_faced(line: Line, batter: [u8]) -> Bool {
+  line.entry is :delivery(delivery)
+    and delivery.batter.text == batter
+    and delivery.outcome.call is not :wide | :between_balls
+}
+
 pub spec fn runs_scored(line: Line) -> Int {
   :delivery(delivery) = line.entry else return 0
   delivery.outcome.off_bat + extras_on(line)

@@ -107,6 +107,26 @@ fn run(file: cli.File, correction: Correction?, is_dry_run: Bool) -> u8 {
 }
 
 fn print_card(file: cli.File) -> u8 {
+  claim io.update never called
+  claim revise_file.calls.size == 1
+  claim before revise_file(path, given, _) { path == file.path() and given is none }
+  claim if revise_file failed _ { result == 2 }
+
+  // If the replay has a card, that's what's printed, and the exit code is as for a replay.
+  claim every revise_file returned revised {
+    if Card(revised.replayed) returns scorecard {
+      if io.write_stdout failed _ {
+        result == 3
+      } else {
+        io.printed()
+            == report.describe_card(scorecard) + report.describe_contradictions(revised.replayed)
+          and result == if laws.is_contradicted(revised.replayed.book) { 1 } else { 0 }
+      }
+    } else {
+      result == 2
+    }
+  }
+
   Revision { replayed, .. } = revise_file(file.path(), none, is_dry_run: true) catch e {
     return match e {
       io.Error(error) => report_error(exit_refused, "{error.unquoted()}")
@@ -123,6 +143,12 @@ fn print_card(file: cli.File) -> u8 {
 
 // Returns the exit code.
 fn print_report(text: Str, replayed: Replay) -> u8 {
+  claim if io.write_stdout failed _ {
+    result == 3
+  } else {
+    io.printed() == text and result == if laws.is_contradicted(replayed.book) { 1 } else { 0 }
+  }
+
   io.write_stdout(text) catch e {
     return report_error(exit_report_lost, "the replay finished, but its report was lost: {e}")
   }

@@ -28,7 +28,11 @@ pub type Replay {
     @differences[at].any(difference => difference.is_certain)
       == laws.contradicts(line, figures(@book.order, @book.lines[..at], line, none))
   }
-  claim are_wickets_of(@book.lines, @wickets)
+  claim every at, line in @book.lines {
+    line.entry is not :delivery(_)
+      or @book.lines[..at].count(laws.takes_wicket) < @book.order.size - 1
+  }
+  claim are_wickets_of(@book.lines, @wickets) and is_in_order(@wickets)
   claim if @wickets.last() is some(last) { last.expected == laws.due_out(@book.order, @book.lines) }
 
 pub fn replay(original: Book) -> Replay {
@@ -251,6 +255,12 @@ pub spec fn are_wickets_of(lines: [Line], wickets: [Wicket]) -> Bool {
       and lines[..wicket.index].count(laws.takes_wicket) == fallen
       and wicket.ball == laws.spell_ball(lines[..wicket.index].count(laws.is_legal_ball))
       and wicket.total == lines[..=wicket.index].sum(runs_scored)
+  }
+}
+
+pub spec fn is_in_order(wickets: [Wicket]) -> Bool {
+  every later in 0..wickets.size {
+    every earlier in 0..later { wickets[earlier].index < wickets[later].index }
   }
 }
 

@@ -35,6 +35,15 @@ pub fn Revision.new(original: Book, correction: Correction?) -> Revision {
   claim if succeeds { result.replayed.follows_laws(original.lines) }
   claim if succeeds and original.is_well_formed() { result.replayed.book.is_well_formed() }
 
+  // The moves are those between the replays before and after a correction, if there are both.
+  claim if succeeds {
+    if correction is not none and replay.replay(original) returns before {
+      are_moves(result.moved, before.wickets, result.replayed.wickets)
+    } else {
+      result.moved.is_empty()
+    }
+  }
+
   // The delivery that's corrected is the one that was meant.
   claim if succeeds and correction is some(given) and result.corrected is some(corrected) {
     given.applies_to(original.lines, corrected.index)
@@ -76,8 +85,13 @@ fn wickets_of(scorebook: Book) -> List<Wicket> {
 }
 
 fn moved_wickets(before: [Wicket], after: [Wicket]) -> List<MovedWicket> {
+  claim if replay.is_in_order(before) { are_moves(result, before, after) }
+  claim if before.is_empty() { result.is_empty() }
+
   var moved = List<MovedWicket>()
-  for now in after {
+  for done, now in after {
+    invariant if replay.is_in_order(before) { are_moves(moved, before, after[..done]) }
+
     if before.first_where(wicket => wicket.index == now.index) is some(was)
         and was.batter != now.batter {
       moved.push(MovedWicket { index: now.index, before: was.batter, after: now.batter })
@@ -85,6 +99,22 @@ fn moved_wickets(before: [Wicket], after: [Wicket]) -> List<MovedWicket> {
   }
 
   moved
+}
+
+// Whether it lists just the deliveries that dismiss someone in both, but a different batter.
+spec fn are_moves(moved: [MovedWicket], before: [Wicket], after: [Wicket]) -> Bool {
+  every index: Size {
+    every was: Text {
+      every now: Text {
+        moved.has(MovedWicket { index, before: was, after: now })
+          == (was != now and dismisses(before, index, was) and dismisses(after, index, now))
+      }
+    }
+  }
+}
+
+spec fn dismisses(wickets: [Wicket], index: Int, batter: [u8]) -> Bool {
+  any wicket in wickets { wicket.index == index and wicket.batter == batter }
 }
 
 // Whether `after` has the correction's result in place of one that wasn't certain, and still has

@@ -2,7 +2,7 @@
 
 `scorebook` carries a corrected delivery through a typed cricket scorebook. It works out who faced
 the later balls, rewrites the names and totals around your remarks, and tells you where the replay
-contradicts something that you marked as certain.
+contradicts something that you marked as certain. It prints the scorecard too.
 
 ## Running it
 
@@ -10,8 +10,9 @@ contradicts something that you marked as certain.
 
     scorebook correct FILE BALL RESULT   # replace one result, then replay the innings
     scorebook replay FILE                # just replay, as after adding a missed ball by hand
+    scorebook card FILE                  # print the scorecard
 
-Both rewrite the file in place. With `--dry-run`, they only report what would change.
+The first two rewrite the file in place. With `--dry-run`, they only report what would change.
 
 Say that match.txt holds this:
 
@@ -50,6 +51,14 @@ BALL is the number that the file has now. A wide, a no-ball or a line between ba
 with the next ball, so name one of those by its line, as in
 `scorebook correct match.txt line:6 2wd`.
 
+`correct` compares the replays before and after the correction. If a delivery dismisses someone in
+both, but a different batter, it's listed between the rewrites and the contradictions:
+
+    Wickets moved:
+      line 5: Ben -> Asha
+
+That doesn't affect the exit code, and it's left out if the uncorrected book would be refused.
+
 The exit code is 0 if all agrees, 1 if there are contradictions (the file is still rewritten), 2 if
 the command was refused or the file couldn't be read or saved, and 3 if the report couldn't be
 printed.
@@ -60,6 +69,7 @@ A file is UTF-8 text whose lines end with LF or CR LF, and it holds one innings.
 
 - `batters:` comes first, and gives the batting order. The first name faces the first ball.
 - A delivery is a ball's number, the batter, the result, and the score after it as runs/wickets.
+- A line that begins with `out:` says who was out on the last delivery above it, and how.
 - A line that begins with `=` gives a batter's runs, the extras or the total at that point.
 - A comment runs from `#` to the end of the line.
 - `!` after a name, a number or a result marks it as certain. It's never overwritten, even by
@@ -101,19 +111,64 @@ as when it hits a helmet, is `.+5p`.
 In all else, a line between balls is a delivery, as a wide is. `correct` can turn one into a ball,
 or a ball into one.
 
+### Out lines
+
+    0.4 Ben W 8/1
+    out: Ben, c Patel b Jones # a skier
+
+A wicket needn't have an out line. The comma and how he was out are optional, and that text is free,
+as a comment's is. The name is derived: the striker for `W`, and the other batter for `Wn`. It takes
+`?` and `!`, and reports call it `dismissed batter`.
+
+A certain name settles who was out. Before that ball, once any batter whom you saw on it has the
+strike, he trades places with whoever would have been dismissed. So he can change who faced the
+ball, and who gets its runs. A trade is reported as a contradiction on the out line.
+
+The book is refused if an out line's delivery is missing, has no wicket or has another out line, or
+if both names are certain and can't fit: different for `W`, or the same for `Wn`. That's judged
+after any correction.
+
+## The card
+
+`card` prints the replay's figures, even where the file's differ. It never writes, and ignores
+`--dry-run`. For the first book above, before its correction and with that out line:
+
+    $ scorebook card match.txt
+    Asha: 7 off 3 (1x4, 0x6), not out
+    Ben: 0 off 1 (0x4, 0x6), c Patel b Jones
+    Cal: did not bat
+    Extras: 1 (b 0, lb 0, wd 1, nb 0, p 0)
+    Total: 8/1 in 0.4 overs
+    Wicket 1: Ben, at 8 on 0.4
+
+- Balls faced include no-balls, but not wides or lines between balls. A four or a six is exactly
+  that many off the bat.
+- A dismissed batter's line ends with how, or else `out`. One who retired, and was at neither end
+  for any later delivery, is `retired`. One who was never at either end for a delivery
+  `did not bat`. The rest are `not out`. This goes by the ends after each delivery's trades.
+- `nb+2b` is one no-ball and two byes, and `3wd` is three wides. Six legal balls are `1.0 overs`.
+- Each wicket has the team's runs after its delivery, and that delivery's number.
+
+Any contradictions follow the card, and the exit codes and refusals are `replay`'s. A card is also
+refused if a certain name is of a batter who's already out, as in `Ben was already out on line 5`.
+`correct` and `replay` accept that book.
+
 ## What's proved, and what's tested
 
 These are proved of the whole book, for every correction and replay that isn't refused:
 
 - **Nothing of yours is lost.** A correction replaces the one result that you named, and never a
-  certain one. Every other result, every comment, indent, tab and line ending, and everything marked
-  as certain stays on its line.
-- **Every derived name and figure is right,** on deliveries and on `=` lines. A score is the sum of
-  the results so far, with their count of wickets. A ball's number counts just the legal balls. A
-  batter's figure is the runs off the bat on the deliveries that have that name.
+  certain one. Every other result, every comment, indent, tab and line ending, how each batter was
+  out, and everything marked as certain stays on its line.
+- **Every derived name and figure is right,** on deliveries, out lines and `=` lines. A score is the
+  sum of the results so far, with their count of wickets. A ball's number counts just the legal
+  balls. A batter's figure is the runs off the bat on the deliveries that have that name.
 - **The strike follows the laws.** The batters swap after odd runs and after every sixth legal ball,
   the next who's waiting replaces one who leaves, and nobody is at both ends. A batter whom you saw
   gets that ball's runs, and the replay goes on from there.
+- **The batter on an out line is the one who's out** on its delivery, whether you saw him or not.
+- **Each moved wicket is found.** The report is made from a list of exactly those deliveries that
+  dismiss a different batter after the correction, with both names.
 - **An over has six legal balls that were really bowled,** going by the results as you typed them. A
   line between balls isn't one of them. It adds nothing to the score but its penalty. Once any
   batter whom you saw on it has the strike, whoever doesn't retire stays at the same end.
@@ -125,10 +180,21 @@ These are proved of the whole book, for every correction and replay that isn't r
   saved is the revised book's, and reading it again gives the same book. The replay always uses what
   a result's text is read as.
 
+These are proved of every card:
+
+- **It adds up.** The batters' runs and the five kinds of extras make the total, and a batter who
+  did not bat has no runs. Each batter's runs, balls, fours and sixes are those of the deliveries
+  that the replay gave him.
+- **Each wicket is against one batter** of the batting order, with the right total and ball. Just
+  those batters are out. None of them is out twice, or at either end for a later delivery.
+- **`card` never saves the file,** and its exit code is as for a replay. It refuses a book that can
+  be replayed just when a certain name is of a batter who's already out.
+
 It's also proved that the file, ball and result on the command line are the ones that are used, and
 that a dry run works out the same correction without saving it. Once the command line and the book
 have been read, a run is refused only if you didn't name exactly one delivery, its result is
-certain, there's a delivery after the side is all out, or the file can't be saved.
+certain, there's a delivery after the side is all out, an out line doesn't fit, the file can't be
+saved, or there's no card for the reason above.
 
 The proofs rely on Stet's libraries, and say nothing of a run that panics or runs out of memory. A
 sum that overflowed would stop the run before it saved, and that's checked at run time. To judge the
@@ -140,7 +206,11 @@ These are only tested:
   balls, and which command lines are accepted.
 - That a line which you typed is read as you meant it, or else refused, and the messages for that.
 - How many spaces follow a rewritten cell.
-- Putting the report into words, with the old result that it quotes. Whole corrected books and their
-  reports are compared with a separate model of the laws.
+- Which line a refusal names.
+- On a card, which kind each extra is, the text of how a batter was out, and whether one who isn't
+  out is `not out`, `retired` or `did not bat`.
+- Putting the report and the card into words, with the old result that the report quotes and the
+  order of the moved wickets. Whole corrected books, their reports and their cards are compared with
+  a separate model of the laws.
 - That a correction is saved in full or not at all, under simulated crashes, power cuts and
   simultaneous runs.

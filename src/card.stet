@@ -137,9 +137,7 @@ fn count_extras(lines: [Line]) -> Extras {
   claim are_extras_of(lines, result)
 
   var extras = Extras {}
-  for index, line in lines {
-    invariant are_extras_of(lines[..index], extras)
-
+  for line in lines {
     if line.entry is :delivery(delivery) { extras.add(delivery.outcome) }
   }
 

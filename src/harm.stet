@@ -39,6 +39,9 @@ pub proof fn an_over_has_six_balls(replayed: Replay, typed: [Line], at: Int) {
   claim if lines[at].entry is :delivery(Delivery { ball, .. }) and not ball.is_certain {
     ball.text == laws.spell_ball(lines[..at].count(is_one_of_the_six))
   }
+
+  // Each delivery's outcome is the one that its text stands for.
+  prove every line in lines { is_one_of_the_six(line) == laws.is_legal_ball(line) }
 }
 
 spec fn is_one_of_the_six(line: Line) -> Bool {

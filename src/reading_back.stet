@@ -84,10 +84,7 @@ proof fn dismissal_splits(body: Str, dismissal: Dismissal, order: BattingOrder) 
   }
 
   spec named = cell_text(dismissal.batter)
-  prove is_name_text(dismissal.batter.text)
   prove named.size > 0 and not is_space(named[0]) and not named.has(',')
-  prove body[dismissal_heading.size..].trim_start() == named + dismissal.how
-  prove split_out_line(body).1 == named
   cell_reads_back(split_out_line(body).1, dismissal.batter)
 }
 

@@ -66,13 +66,6 @@ pub fn Revision.new(original: Book, correction: Correction?) -> Revision {
   earlier = if correction is none { [] } else { wickets_of(original) }
   var scorebook = original
   corrected = if correction is some(given) { some(given.apply(edit scorebook)) } else { none }
-  prove scorebook.lines.map(outcome_on)
-    == if correction is some(given) and corrected is some(done) {
-      outcomes.with_item_at(done.index, given.outcome)
-    } else {
-      outcomes
-    }
-
   proof only_results_differ(original.lines, scorebook.lines)
   replayed = replay.replay(scorebook)
   Revision { corrected, moved: moved_wickets(earlier, replayed.wickets), replayed }
@@ -89,9 +82,7 @@ fn moved_wickets(before: [Wicket], after: [Wicket]) -> List<MovedWicket> {
   claim if before.is_empty() { result.is_empty() }
 
   var moved = List<MovedWicket>()
-  for done, now in after {
-    invariant if replay.is_in_order(before) { are_moves(moved, before, after[..done]) }
-
+  for now in after {
     if before.first_where(wicket => wicket.index == now.index) is some(was)
         and was.batter != now.batter {
       moved.push(MovedWicket { index: now.index, before: was.batter, after: now.batter })

@@ -1,9 +1,14 @@
 # Notes
 
+## Open questions
+- Should `remove` delete a line that has a `!` on it? It was asked to work on any delivery, but that
+  would erase something that's marked as certain, against rule 2. So for now it's refused if the
+  delivery or its out line has a certain name, number or result, until the `!` is taken off.
+
 ## Rules that must always hold
 1. The team's total is the batters' runs plus the extras, and no run is lost or counted twice.
-2. Nothing that I marked as certain is ever overwritten, and I'm told wherever the replay disagrees
-   with it.
+2. Nothing that I marked as certain is ever overwritten or removed, and I'm told wherever the replay
+   disagrees with it.
 3. If I saw who faced a ball, that batter gets its runs, and the replay goes on from there.
 4. The batters change ends after odd runs and after each over. An over ends after six legal balls
    that were really bowled, whatever is written between them. So a wide, a no-ball, and a penalty or
@@ -14,6 +19,8 @@
 8. A card adds up. The batters' runs and the kinds of extras make the total, and each wicket is
    against one batter, who is never out twice and never bats afterwards.
 9. A batter whom I saw dismissed is the one who's out.
+10. A removal takes out exactly one delivery, the one that I named.
+11. I'm told of every wicket that a removal moves to another batter, and of no other.
 
 ## Other rules
 - The file's format and its wickets are as README.md gives them, with one innings to a file.
@@ -44,6 +51,11 @@
   Those `=` lines count the runs as they are after its trade.
 - A retirement isn't a wicket, so it can't have an out line. Of two out lines for one delivery, the
   second is the one that's refused.
+- A comment on a removed delivery or its out line goes with it. One on a line of its own stays.
+- If a removed delivery has several out lines, they all go, so that none passes to the delivery
+  above. The report still says `with its out line`.
+- `remove` can't take out a line that can't be read, since that stops the run first.
+- When a wicket moves, how the batter was out goes to the one who's now out.
 - `card` gives any refusal of `replay`'s before its own, wherever the two lines are.
 - On the card, a line between balls counts as a delivery for who has batted and who is back from
   retiring. How a batter was out is trimmed of Unicode's spaces too, and is `out` if that leaves

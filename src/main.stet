@@ -9,7 +9,7 @@ import ./laws
 import ./layout
 import ./replay { Replay }
 import ./report
-import ./revision { Revision }
+import ./revision { Change, Revision }
 
 // Carries a corrected delivery through a cricket scorebook.
 data Options {
@@ -34,11 +34,13 @@ claim never uses revise_file except [run, print_card]
 
 fn main() -> u8 {
   // The command that was typed is carried out once, and its exit code is the program's.
-  claim before run(file, correction, is_dry_run) {
+  claim before run(file, change, is_dry_run) {
     any cli.read<Options>(_, _, _, _, _) returned options {
       is_dry_run == options.dry_run and match options.command {
-        :replay(named) => file == named and correction is none
-        :correct(named, ball, typed) => file == named and correction == Correction(ball, typed)
+        :replay(named) => file == named and change is none
+        :correct(named, ball, typed) => file == named
+          and change is some(:correct(correction))
+          and correction == Correction(ball, typed)
         :card(_) => false
       }
     }
@@ -63,16 +65,16 @@ fn main() -> u8 {
     :replay(file) => run(file, none, options.dry_run)
     :correct(file, ball, result) => {
       correction = Correction(ball, result) catch e { return report_error(exit_refused, e.message) }
-      run(file, correction, options.dry_run)
+      run(file, :correct(correction), options.dry_run)
     }
     :card(file) => print_card(file)
   }
 }
 
-fn run(file: cli.File, correction: Correction?, is_dry_run: Bool) -> u8 {
+fn run(file: cli.File, change: Change?, is_dry_run: Bool) -> u8 {
   claim revise_file.calls.size == 1
   claim before revise_file(path, given, is_dry) {
-    path == file.path() and given == correction and is_dry == is_dry_run
+    path == file.path() and given == change and is_dry == is_dry_run
   }
 
   claim if revise_file failed _ { result == 2 }
@@ -95,7 +97,7 @@ fn run(file: cli.File, correction: Correction?, is_dry_run: Bool) -> u8 {
       }
   }
 
-  revised = revise_file(file.path(), correction, is_dry_run) catch e {
+  revised = revise_file(file.path(), change, is_dry_run) catch e {
     return match e {
       io.Error(error) => report_error(exit_refused, "{error.unquoted()}")
       Problem(problem) => report_error(exit_refused, locate(problem, file.text()))
@@ -156,7 +158,7 @@ fn print_report(text: Str, replayed: Replay) -> u8 {
   if report.has_contradictions(replayed) { exit_contradicted } else { 0 }
 }
 
-fn revise_file(path: Path, correction: Correction?, is_dry_run: Bool) -> Revision {
+fn revise_file(path: Path, change: Change?, is_dry_run: Bool) -> Revision {
   claim if is_dry_run { io.update never called }
   claim if succeeds and not is_dry_run {
     any io.update(target, _, _, _) returned _ { target == path }
@@ -168,17 +170,17 @@ fn revise_file(path: Path, correction: Correction?, is_dry_run: Bool) -> Revisio
   // What's returned is the revision of what the file held, in a dry run as in a real one.
   claim if succeeds and is_dry_run {
     any io.read(source, _) returned held {
-      source == path and identical(result, revise(held, correction))
+      source == path and identical(result, revise(held, change))
     }
   }
 
   claim if succeeds { last revise returned revised and identical(result, revised) }
-  claim before revise(_, given) { given == correction and not io.update returned _ }
+  claim before revise(_, given) { given == change and not io.update returned _ }
 
   // It has no reason of its own to refuse.
   claim if fails { io.read failed _ or io.update failed _ or revise failed _ }
 
-  if is_dry_run { return revise(io.read(path), correction) }
+  if is_dry_run { return revise(io.read(path), change) }
 
   // Two runs on one file take turns here, so neither loses the other's work.
   var saved: Revision? = none
@@ -187,11 +189,11 @@ fn revise_file(path: Path, correction: Correction?, is_dry_run: Bool) -> Revisio
     claim if succeeds {
       contents is some(held)
         and saved is some(reported)
-        and identical(reported, revise(held, correction))
+        and identical(reported, revise(held, change))
         and result == layout.text_of(reported.replayed.book.lines)
     }
 
-    revised = revise(contents else fail io.error(path, :missing), correction)
+    revised = revise(contents else fail io.error(path, :missing), change)
     typed = revised.replayed.book.typed()
     saved = revised
     typed.into_bytes()
@@ -200,15 +202,15 @@ fn revise_file(path: Path, correction: Correction?, is_dry_run: Bool) -> Revisio
   saved else panic("an update that succeeds has called its function")
 }
 
-fn revise(contents: [u8], correction: Correction?) -> Revision {
+fn revise(contents: [u8], change: Change?) -> Revision {
   claim if succeeds {
-    contents.utf8() is some(text) and identical(result, Revision(book.parse(text), correction))
+    contents.utf8() is some(text) and identical(result, Revision(book.parse(text), change))
   }
 
   // Nothing is refused here that could be read and revised.
   claim if contents.utf8() is some(text)
       and book.parse(text) returns original
-      and Revision(original, correction) returns _ {
+      and Revision(original, change) returns _ {
     succeeds
   }
 
@@ -218,7 +220,7 @@ fn revise(contents: [u8], correction: Correction?) -> Revision {
   }
 
   text = contents.utf8() else fail Problem { message: "isn't UTF-8 text" }
-  Revision(book.parse(text), correction)
+  Revision(book.parse(text), change)
 }
 
 fn locate(problem: Problem, file_name: Str) -> Text {

@@ -1,10 +1,9 @@
 // What the scorer is told about a replay.
 import ./card { Batting, Card }
-import ./correction { Corrected }
 import ./innings { balls_per_over }
 import ./laws
 import ./replay { Difference, Replay }
-import ./revision { MovedWicket, Revision }
+import ./revision { Changed, MovedWicket, Revision }
 
 pub fn has_contradictions(replayed: Replay) -> Bool {
   claim result == laws.is_contradicted(replayed.book)
@@ -14,15 +13,22 @@ pub fn has_contradictions(replayed: Replay) -> Bool {
 
 // The contradictions come after the rewrites, so that a long list of those can't hide them.
 pub fn describe(revised: Revision) -> Text {
-  (revised.corrected.map(describe_correction) else "")
+  (revised.changed.map(describe_change) else "")
     + describe_rewrites(revised.replayed)
     + describe_moves(revised.moved)
     + describe_contradictions(revised.replayed)
     + describe_totals(revised.replayed)
 }
 
-fn describe_correction(corrected: Corrected) -> Text {
-  "Corrected line {corrected.index + 1}: {corrected.before} -> {corrected.after}\n"
+fn describe_change(changed: Changed) -> Text {
+  match changed {
+    :corrected(corrected) =>
+      "Corrected line {corrected.index + 1}: {corrected.before} -> {corrected.after}\n"
+    :removed(removed) => {
+      ending = if removed.had_out_line { ", with its out line" } else { "" }
+      "Removed line {removed.index + 1}: {removed.result}{ending}\n"
+    }
+  }
 }
 
 fn describe_rewrites(replayed: Replay) -> Text {

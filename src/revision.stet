@@ -1,28 +1,41 @@
-// All that one run does to a book: the correction, if there is one, and then the replay.
+// All that one run does to a book: the correction or removal, if there is one, and then the replay.
 import ./book { Book, Line, Problem }
 import ./cell { keeps_gap }
 import ./correction { Corrected, Correction }
 import ./laws { is_refused, outcome_on }
 import ./out_lines
+import ./places { Place }
+import ./removal { Removed }
 import ./replay { Replay, Wicket, is_preserved, keeps_certain }
 
-pub data Revision { corrected: Corrected?, moved: List<MovedWicket>, replayed: Replay }
+pub type Change = correct(Correction) | remove(Place)
+pub type Changed = corrected(Corrected) | removed(Removed)
 
-// A delivery that dismissed one batter before the correction, and dismisses another after it.
+pub data Revision { changed: Changed?, moved: List<MovedWicket>, replayed: Replay }
+
+// A delivery that dismissed one batter before the change, and dismisses another after it. `index`
+// is its place in the revised book.
 pub data MovedWicket { index: Size, before: Text, after: Text }
 
-pub fn Revision.new(original: Book, correction: Correction?) -> Revision {
+pub fn Revision.new(original: Book, change: Change?) -> Revision {
+  spec is_removal = change is some(:remove(_))
   claim if succeeds { result.replayed.book.order == original.order }
-  claim if succeeds { result.replayed.book.lines.size == original.lines.size }
-  claim if succeeds { (result.corrected is none) == (correction is none) }
+  claim if succeeds and not is_removal { result.replayed.book.lines.size == original.lines.size }
+  claim if succeeds {
+    match change {
+      none => result.changed is none
+      some(:correct(_)) => result.changed is some(:corrected(_))
+      some(:remove(_)) => result.changed is some(:removed(_))
+    }
+  }
 
   // One result is corrected, and all else that's the scorer's own stays on its line.
-  claim if succeeds {
+  claim if succeeds and not is_removal {
     every at in 0..original.lines.size {
       before = original.lines[at]
       after = result.replayed.book.lines[at]
-      if correction is some(given)
-          and result.corrected is some(corrected)
+      if change is some(:correct(given))
+          and result.changed is some(:corrected(corrected))
           and corrected.index == at {
         is_corrected(before, after, given)
       } else {
@@ -32,58 +45,79 @@ pub fn Revision.new(original: Book, correction: Correction?) -> Revision {
   }
 
   // The whole book is scored by the rules, and each cell that disagreed with them is listed.
-  claim if succeeds { result.replayed.follows_laws(original.lines) }
+  claim if succeeds and not is_removal { result.replayed.follows_laws(original.lines) }
   claim if succeeds and original.is_well_formed() { result.replayed.book.is_well_formed() }
 
-  // The moves are those between the replays before and after a correction, if there are both.
+  // The moves are those between the replays before and after a change, if there are both.
   claim if succeeds {
-    if correction is not none and replay.replay(original) returns before {
-      are_moves(result.moved, before.wickets, result.replayed.wickets)
+    if change is not none and replay.replay(original) returns before {
+      are_moves(result.moved, before.wickets, result.replayed.wickets, result.changed)
     } else {
       result.moved.is_empty()
     }
   }
 
   // The delivery that's corrected is the one that was meant.
-  claim if succeeds and correction is some(given) and result.corrected is some(corrected) {
+  claim if succeeds
+      and change is some(:correct(given))
+      and result.changed is some(:corrected(corrected)) {
     given.applies_to(original.lines, corrected.index)
   }
 
   // Apart from that, it's refused just for a delivery after the side is all out, or an out line
   // that doesn't fit the corrected results.
   spec outcomes = original.lines.map(outcome_on)
-  claim if correction is some(given) {
+  claim if change is some(:correct(given)) {
     every at in 0..original.lines.size {
       if given.applies_to(original.lines, at) {
         fails
           == is_refused(original.order, original.lines, outcomes.with_item_at(at, given.outcome))
       }
     }
-  } else {
+  } else if change is none {
     fails == is_refused(original.order, original.lines, outcomes)
   }
 
-  earlier = if correction is none { [] } else { wickets_of(original) }
+  earlier = if change is none { [] } else { wickets_of(original) }
   var scorebook = original
-  corrected = if correction is some(given) { some(given.apply(edit scorebook)) } else { none }
-  proof only_results_differ(original.lines, scorebook.lines)
-  replayed = replay.replay(scorebook)
-  Revision { corrected, moved: moved_wickets(earlier, replayed.wickets), replayed }
+  changed: Changed? = match change {
+    none => none
+    some(:correct(correction)) => {
+      corrected = correction.apply(edit scorebook)
+      proof only_results_differ(original.lines, scorebook.lines)
+      :corrected(corrected)
+    }
+    some(:remove(place)) => :removed(removal.remove(edit scorebook, place))
+  }
+
+  // A refusal leaves the file as it was, so it has to name the line that's there.
+  replayed = replay.replay(scorebook) catch problem {
+    line_number = problem.line_number.map(number => old_index(changed, number - 1) + 1)
+    fail Problem { ..problem, line_number }
+  }
+
+  Revision { changed, moved: moved_wickets(earlier, replayed.wickets, changed), replayed }
 }
 
-// A book that would be refused has no wickets to compare, though a correction may yet mend it.
+// Where the line at this index was before the change.
+fn old_index(changed: Changed?, index: Int) -> Int {
+  if changed is some(:removed(removed)) { removed.kept[index] } else { index }
+}
+
+// A book that would be refused has no wickets to compare, though a change may yet mend it.
 fn wickets_of(scorebook: Book) -> List<Wicket> {
   replayed = replay.replay(scorebook) catch Problem(_) { return [] }
   replayed.wickets
 }
 
-fn moved_wickets(before: [Wicket], after: [Wicket]) -> List<MovedWicket> {
-  claim if replay.is_in_order(before) { are_moves(result, before, after) }
+fn moved_wickets(before: [Wicket], after: [Wicket], changed: Changed?) -> List<MovedWicket> {
+  claim if replay.is_in_order(before) { are_moves(result, before, after, changed) }
   claim if before.is_empty() { result.is_empty() }
 
   var moved = List<MovedWicket>()
   for now in after {
-    if before.first_where(wicket => wicket.index == now.index) is some(was)
+    was_at = old_index(changed, now.index)
+    if before.first_where(wicket => wicket.index == was_at) is some(was)
         and was.batter != now.batter {
       moved.push(MovedWicket { index: now.index, before: was.batter, after: now.batter })
     }
@@ -93,12 +127,23 @@ fn moved_wickets(before: [Wicket], after: [Wicket]) -> List<MovedWicket> {
 }
 
 // Whether it lists just the deliveries that dismiss someone in both, but a different batter.
-spec fn are_moves(moved: [MovedWicket], before: [Wicket], after: [Wicket]) -> Bool {
+spec fn are_moves(
+  moved: [MovedWicket],
+  before: [Wicket],
+  after: [Wicket],
+  changed: Changed?,
+) -> Bool {
   every index: Size {
+    was_at = if changed is some(:removed(removed)) {
+      removed.kept.get(index) else -1
+    } else {
+      index
+    }
+
     every was: Text {
       every now: Text {
         moved.has(MovedWicket { index, before: was, after: now })
-          == (was != now and dismisses(before, index, was) and dismisses(after, index, now))
+          == (was != now and dismisses(before, was_at, was) and dismisses(after, index, now))
       }
     }
   }

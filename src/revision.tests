@@ -92,6 +92,7 @@ data Logged {
 // `figures` has a list for each row, and `dismissed` a name for each row that has a wicket.
 data Modeled {
   text: Text,
+  line_numbers: List<Int>,
   figures: List<List<Figure>>,
   dismissed: Map<Int, Text>,
   totals: Text,
@@ -108,20 +109,28 @@ fn seen_out(below: [Row]) -> Int? {
   none
 }
 
-fn trade(edit places: List<Int>, player: Int, end: Int) {
-  if places.find(player) is some(at) { places.swap(at, end) } else { places[end] = player }
+fn trade(edit lineup: List<Int>, player: Int, end: Int) {
+  if lineup.find(player) is some(at) { lineup.swap(at, end) } else { lineup[end] = player }
 }
 
 // Returns none if there's a delivery after the side is all out, or an out line that doesn't fit.
-// Each mark that's `agreed` becomes the figure that it agrees with.
-fn model(edit rows: List<Row>) -> Modeled? {
+// Each mark that's `agreed` becomes the figure that it agrees with. The rows in `gone` are left
+// out.
+fn model(edit rows: List<Row>, gone: [Int] = []) -> Modeled? {
   // The batters at the two ends, then those to come, in order.
-  var places: List<Int> = [0, 1, 2, 3, 4, 5]
+  var lineup: List<Int> = [0, 1, 2, 3, 4, 5]
   var runs = [0; 6], extras = 0, wickets = 0, balls = 0
   var text = "batters: {team.join(", ")}\n", figures = List<List<Figure>>()
-  var dismissed = Map<Int, Text>(), log = List<Logged>()
+  var dismissed = Map<Int, Text>(), log = List<Logged>(), line_numbers = List<Int>()
   var due_out: Int? = none  // Whom the laws dismissed on the last ball, until an out line is read.
   for index in 0..rows.size {
+    line = index + 2 - gone.count(at => at < index)
+    line_numbers.push(line)
+    if gone.has(index) {
+      figures.push([])
+      continue
+    }
+
     victim = seen_out(rows[index + 1..])
     edit row = rows[index]
     text.add(row.layout.indent)
@@ -132,35 +141,35 @@ fn model(edit rows: List<Row>) -> Modeled? {
         ball = delivery.ball
         end = (balls / 6) % 2
         number = Figure("ball", balls, edit delivery.number, n => "{n / 6}.{n % 6 + 1}")
-        var name = Figure("batter", places[end], edit delivery.batter, n => team[n % 6])
-        if delivery.batter is :seen(n) { trade(edit places, Int(n) % 6, end) }
+        var name = Figure("batter", lineup[end], edit delivery.batter, n => team[n % 6])
+        if delivery.batter is :seen(n) { trade(edit lineup, Int(n) % 6, end) }
 
         due_out = none
         if ball.is_out and ball.leaves is some(which) {
-          due_out = places[(end + which) % 2]
-          if victim is some(player) { trade(edit places, player, (end + which) % 2) }
-          dismissed[index] = team[places[(end + which) % 2]]
+          due_out = lineup[(end + which) % 2]
+          if victim is some(player) { trade(edit lineup, player, (end + which) % 2) }
+          dismissed[index] = team[lineup[(end + which) % 2]]
         }
 
-        if name.seen is none { name.scored = team[places[end]] }
-        if name.seen is some(seen) and seen != team[places[end]] { return none }
+        if name.seen is none { name.scored = team[lineup[end]] }
+        if name.seen is some(seen) and seen != team[lineup[end]] { return none }
 
         log.push(Logged {
-          line: index + 2,
+          line,
           ball,
           number: number.scored,
-          ends: [places[end], places[1 - end]],
-          seen: if delivery.batter is :seen(n) { [(Int(n) % 6, index + 2)] } else { [] },
+          ends: [lineup[end], lineup[1 - end]],
+          seen: if delivery.batter is :seen(n) { [(Int(n) % 6, line)] } else { [] },
         })
 
-        runs[places[end]] += ball.bat
+        runs[lineup[end]] += ball.bat
         extras += ball.extras
         if ball.leaves is some(which) {
-          if ball.is_out { wickets += 1 } else { places.push(places[(end + which) % 2]) }
-          if wickets < 5 { places[(end + which) % 2] = places.remove(2) }
+          if ball.is_out { wickets += 1 } else { lineup.push(lineup[(end + which) % 2]) }
+          if wickets < 5 { lineup[(end + which) % 2] = lineup.remove(2) }
         }
 
-        for _ in 0..ball.ran { places.swap(0, 1) }
+        for _ in 0..ball.ran { lineup.swap(0, 1) }
         if ball.counts { balls += 1 }
 
         total = (runs.sum() + extras) * 10 + wickets
@@ -175,7 +184,7 @@ fn model(edit rows: List<Row>) -> Modeled? {
 
         edit wicket = log[log.size - 1]
         if index % 3 != 0 { wicket.how = "b Jones {index}" }
-        if mark is :seen(n) { wicket.seen.push((Int(n) % 6, index + 2)) }
+        if mark is :seen(n) { wicket.seen.push((Int(n) % 6, line)) }
       }
       :counted(counted, mark) => {
         total = (runs.sum() + extras) * 10 + wickets
@@ -196,25 +205,24 @@ fn model(edit rows: List<Row>) -> Modeled? {
   var totals = ""
   for player, name in team { totals.add("{name} {runs[player]} + ") }
   totals.add("extras {extras} = {runs.sum() + extras}/{wickets}\n")
-  Modeled { text, figures, dismissed, totals, log }
+  Modeled { text, line_numbers, figures, dismissed, totals, log }
 }
 
 // The report's lists of what was rewritten and of what's contradicted, with their headings.
 fn model_report(before: Modeled, after: Modeled) -> (Text, Text) {
   var rewrites = "", contradictions = ""
   for index, on_row in after.figures {
+    line = after.line_numbers[index]
     var changes = List<Text>()
     for at, Figure { column, scored, seen } in on_row {
       was = before.figures[index][at].scored
       if seen is none and was != scored { changes.push("{column} {was} -> {scored}") }
       if seen is some(saw) and saw != scored {
-        contradictions.add(
-          "  line {index + 2}: you saw {column} {saw}, but the replay has {scored}\n"
-        )
+        contradictions.add("  line {line}: you saw {column} {saw}, but the replay has {scored}\n")
       }
     }
 
-    if changes.size > 0 { rewrites.add("  line {index + 2}: {changes.join(", ")}\n") }
+    if changes.size > 0 { rewrites.add("  line {line}: {changes.join(", ")}\n") }
   }
 
   if rewrites != "" { rewrites = "Rewritten:\n" + rewrites }
@@ -226,7 +234,7 @@ fn model_moves(before: Modeled, after: Modeled) -> Text {
   var moves = ""
   for index, was in before.dismissed {
     if after.dismissed.get(index) is some(now) and now != was {
-      moves.add("  line {index + 2}: {was} -> {now}\n")
+      moves.add("  line {after.line_numbers[index]}: {was} -> {now}\n")
     }
   }
 
@@ -298,14 +306,37 @@ fn check_correction(given: [Row], index: Int, ball: Ball) {
   heading = "Corrected line {index + 2}: {delivery.ball.typed} -> {ball.typed}\n"
   delivery.ball = ball
 
-  original = books.parse(before.text)
   correction = Correction("line:{index + 2}", ball.typed)
-  after = model(edit rows) else {
-    expect Revision(original, correction) fails books.Problem { .. }
+  check_change(before, :correct(correction), heading, model(edit rows))
+}
+
+fn check_removal(given: [Row], index: Int) {
+  var rows = given + closing_totals()
+  before = model(edit rows) else return
+  :bowled(delivery) = rows[index].event else panic("the row to remove is a delivery")
+
+  var gone: List<Int> = [index]
+  for at in index + 1..rows.size {
+    if rows[at].event is :bowled(_) { break }
+    if rows[at].event is :out(_) { gone.push(at) }
+  }
+
+  ending = if gone.size > 1 { ", with its out line" } else { "" }
+  heading = "Removed line {index + 2}: {delivery.ball.typed}{ending}\n"
+  is_certain = gone.any(at => before.figures[at].any(figure => figure.seen is not none))
+  after = if is_certain { none } else { model(edit rows, gone) }
+  check_change(before, :remove(:line(index + 2)), heading, after)
+}
+
+// `expected` is none if the change has to be refused.
+fn check_change(before: Modeled, change: Change, heading: Str, expected: Modeled?) {
+  original = books.parse(before.text)
+  after = expected else {
+    expect Revision(original, change) fails books.Problem { .. }
     return
   }
 
-  revised = Revision(original, correction)
+  revised = Revision(original, change)
   (rewrites, contradictions) = model_report(before, after)
   expect revised.replayed.book.typed() == after.text
   expect books.parse(after.text) == revised.replayed.book
@@ -340,6 +371,7 @@ test "a corrected book is the one that the model would have scored" (
   }
 
   check_correction(rows, before.size, ball)
+  check_removal(rows, before.size)
 }
 
 // Generated lists are short and full of observations, which would hide a wrong striker.
@@ -354,6 +386,7 @@ test "so is a long innings with few observations" (seed: u64, ball: Ball) {
   }
 
   check_correction(rows, rng.below(rows.size), ball)
+  check_removal(rows, rng.below(rows.size))
 }
 
 test "so is an innings with out lines" (seed: u64) {
@@ -376,6 +409,7 @@ test "so is an innings with out lines" (seed: u64) {
 
   for index in deliveries {
     check_correction(rows, index, Ball.all[rng.below(Ball.all.size)])
+    check_removal(rows, index)
   }
 }
 
@@ -394,6 +428,7 @@ test "so is each mix of names on a wicket and its out line" {
   rows = events.map(event => Row { event })
   check_correction(rows, 2, :single)
   for ball in [Ball.bowled, :run_out, :retires] { check_correction(rows, 3, ball) }
+  for index in [0, 2, 3, 5] { check_removal(rows, index) }
 }
 
 // Between them, the two corrections change the next ball's number, its batter and its score.
@@ -402,10 +437,12 @@ test "so is each mix of marks on one delivery" {
   marked = Bowled { ball: :four, number: each(marks), batter: each(marks), score: each(marks) }
   rows = [Row { event: :bowled(Bowled { ball: :two }) }, Row { event: :bowled(marked) }]
   check_correction(rows, 0, each(Ball.two_wides, :single))
+  for index in 0..2 { check_removal(rows, index) }
 }
 
 test "so is each kind of total, as the only thing that's marked" {
   counted = Event.counted(each(:player(0), :extras, :total), each(:agreed, :seen(10)))
   rows = [Row { event: :bowled(Bowled { ball: :two }) }, Row { event: counted }]
   check_correction(rows, 0, :bye)
+  check_removal(rows, 0)
 }

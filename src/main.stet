@@ -7,6 +7,7 @@ import ./card { Card }
 import ./correction { Correction }
 import ./laws
 import ./layout
+import ./places
 import ./replay { Replay }
 import ./report
 import ./revision { Change, Revision }
@@ -19,6 +20,7 @@ data Options {
 
 type Command =
   | correct(file: cli.File, ball: Text, result: Text)  // replace a ball's result, then replay
+  | remove(file: cli.File, ball: Text)  // delete a ball and its out line, then replay
   | replay(file: cli.File)  // work out the names and totals again from the results
   | card(file: cli.File)  // print the scorecard, and leave the file alone
 
@@ -41,6 +43,8 @@ fn main() -> u8 {
         :correct(named, ball, typed) => file == named
           and change is some(:correct(correction))
           and correction == Correction(ball, typed)
+        :remove(named, ball) =>
+          file == named and change is some(:remove(place)) and place == places.parse(ball)
         :card(_) => false
       }
     }
@@ -58,7 +62,7 @@ fn main() -> u8 {
   claim run called
     or print_card called
     or cli.read<Options> failed _
-    or (Correction.new failed _ and result == 2)
+    or ((Correction.new failed _ or places.parse failed _) and result == 2)
 
   options = cli.read<Options>("scorebook") catch e { return cli.report(e) }
   match options.command {
@@ -66,6 +70,10 @@ fn main() -> u8 {
     :correct(file, ball, result) => {
       correction = Correction(ball, result) catch e { return report_error(exit_refused, e.message) }
       run(file, :correct(correction), options.dry_run)
+    }
+    :remove(file, ball) => {
+      place = places.parse(ball) catch e { return report_error(exit_refused, e.message) }
+      run(file, :remove(place), options.dry_run)
     }
     :card(file) => print_card(file)
   }

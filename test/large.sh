@@ -1,5 +1,5 @@
 #!/bin/sh
-# Corrects the first ball of a book that's far longer than any real innings.
+# Corrects and removes the first ball of a book that's far longer than any real innings.
 set -eu
 
 # Every ball is a single but the first, which the argument gives.
@@ -24,6 +24,13 @@ tail -n 1 out | grep -qF '= 200000/0'
 
 "$PROGRAM" replay book > out
 cmp expected book
+
+# An extra ball at the top puts every line below it wrong, until it's removed.
+{ head -n 1 expected; echo '0.1 Asha 1 1/0'; tail -n +2 expected; } > book
+"$PROGRAM" replay book > out
+"$PROGRAM" remove book 0.1 > out
+cmp expected book
+head -n 1 out | grep -qx 'Removed line 2: 1'
 
 # Bert is on strike by then, so the out line's name is wrong, but a card leaves the file alone.
 printf '? ? W ?\nout: Asha, b Jones\n' >> book

@@ -94,8 +94,41 @@ pub spec fn names_clash(batter: Cell, outcome: Outcome, seen: [u8]?) -> Bool {
       == if batter.text == name { Departure.non_striker_out } else { Departure.striker_out }
 }
 
+pub spec fn has_certain(line: Line) -> Bool {
+  cells(line).any(cell => cell.is_certain)
+    or (line.entry is :delivery(delivery) and delivery.result.is_certain)
+}
+
 pub spec fn is_delivery_or_out_line(line: Line) -> Bool {
   line.entry is :delivery(_) | :dismissal(_)
+}
+
+pub spec fn is_delivery(line: Line) -> Bool { line.entry is :delivery(_) }
+
+// Whether the line at `at` is the delivery at `index`, or an out line that belongs to it.
+pub spec fn belongs_to(lines: [Line], at: Int, index: Int) -> Bool {
+  0 <= index <= at < lines.size
+    and is_delivery_or_out_line(lines[at])
+    and every later in index + 1..=at { not is_delivery(lines[later]) }
+}
+
+// The indexes of the first `count` lines, apart from those that belong to the delivery at `index`.
+pub spec fn staying(lines: [Line], index: Int, count: Int) -> [Int] {
+  decreases count
+  claim every at in result { 0 <= at < count and not belongs_to(lines, at, index) }
+  claim every at in 0..count { belongs_to(lines, at, index) or result.has(at) }
+  claim every later in 0..result.size {
+    every earlier in 0..later { result[earlier] < result[later] }
+  }
+
+  if count <= 0 { return [] }
+  above = staying(lines, index, count - 1)
+  if belongs_to(lines, count - 1, index) { above } else { above + [count - 1] }
+}
+
+// The lines that are left when the delivery at `index` is removed.
+pub spec fn without(lines: [Line], index: Int) -> [Line] {
+  staying(lines, index, lines.size).map(at => lines[at])
 }
 
 // The certain name on the out line of the delivery that's just above these lines.

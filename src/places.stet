@@ -7,6 +7,11 @@ const line_prefix = "line:"
 pub type Place = ball(Text) | line(Int)
 
 pub fn parse(typed: Str) -> Place {
+  claim if not typed.starts_with("line:") { succeeds and result is :ball(ball) and ball == typed }
+  claim every number: Size {
+    if typed == "line:" + signed_decimal(number) { succeeds and result == :line(number) }
+  }
+
   digits = typed.strip_prefix(line_prefix) else return :ball(typed)
   :line(digits.to_int() else fail Problem { message: "\"{digits}\" isn't a line's number" })
 }

@@ -1,6 +1,7 @@
 // Takes the delivery that the scorer means out of a book, with any out line that belongs to it.
 import ./book { Book, Delivery, Line, Problem }
 import ./cell { Cell }
+import ./laws
 import ./places { Place }
 
 // What a removal did. `index` is where the delivery was, and `result` is as it was typed. `kept`
@@ -8,6 +9,17 @@ import ./places { Place }
 pub data Removed { index: Size, result: Text, had_out_line: Bool, kept: List<Size> }
 
 pub fn remove(edit scorebook: Book, place: Place) -> Removed {
+  spec before = old scorebook.lines
+  claim if succeeds {
+    result.describes(before, place) and scorebook.lines == laws.without(before, result.index)
+  }
+
+  claim every at in 0..before.size {
+    if applies_to(place, before, at) { succeeds }
+  }
+
+  claim if (old scorebook).is_well_formed() { scorebook.is_well_formed() }
+
   lines = scorebook.lines
   index = places.find(lines, place)
   :delivery(delivery) = lines[index].entry else panic("find returns a delivery")
@@ -15,6 +27,17 @@ pub fn remove(edit scorebook: Book, place: Place) -> Removed {
   // A second out line goes too. If it stayed, it would pass to the delivery above.
   var kept = List<Size>(), is_in_delivery = false
   for at, line in lines {
+    invariant kept == laws.staying(lines, index, at)
+    invariant is_in_delivery
+      == (index < at and every later in index + 1..at { not laws.is_delivery(lines[later]) })
+    invariant every above in 0..at {
+      not (laws.belongs_to(lines, above, index) and laws.has_certain(lines[above]))
+    }
+
+    invariant (kept.size < at - 1)
+      == any above in index + 1..at { laws.belongs_to(lines, above, index) }
+    invariant if at <= index { kept.size == at } else { kept.size < at }
+
     if line.entry is :delivery(_) { is_in_delivery = at == index }
     if is_in_delivery and line.entry is :delivery(_) | :dismissal(_) {
       check_nothing_is_certain(line, at + 1)
@@ -26,6 +49,7 @@ pub fn remove(edit scorebook: Book, place: Place) -> Removed {
   had_out_line = kept.size < lines.size - 1
   result = delivery.result.text
   scorebook.lines = kept.map(at => lines[at])
+  proof book.stays_well_formed_without(old scorebook, scorebook, kept)
   Removed { index, result, had_out_line, kept }
 }
 
@@ -50,4 +74,20 @@ fn check_not_certain(cell: Cell, column: Str, line_number: Int) {
       message: "the {column} {cell.marked()} is marked as certain; take off its ! to remove the ball",
     }
   }
+}
+
+// Whether the line at this index is the one delivery that's meant, and nothing of its is certain.
+pub spec fn applies_to(place: Place, lines: [Line], index: Int) -> Bool {
+  places.names_only(place, lines, index) and every at, line in lines {
+    not (laws.belongs_to(lines, at, index) and laws.has_certain(line))
+  }
+}
+
+// Whether this is a true account of removing the delivery that's meant from these lines.
+pub spec fn Removed.describes(self, lines: [Line], place: Place) -> Bool {
+  applies_to(place, lines, @index)
+    and lines[@index].entry is :delivery(delivery)
+    and @result == delivery.result.text
+    and @had_out_line == (any at in @index + 1..lines.size { laws.belongs_to(lines, at, @index) })
+    and @kept == laws.staying(lines, @index, lines.size)
 }

@@ -44,6 +44,17 @@ pub fn Revision.new(original: Book, change: Change?) -> Revision {
     }
   }
 
+  // The delivery that's meant is removed with its out line. Every other line stays in order, with
+  // all that's the scorer's own, and those lines are scored by the rules.
+  claim if succeeds
+      and change is some(:remove(place))
+      and result.changed is some(:removed(removed)) {
+    left = laws.without(original.lines, removed.index)
+    removed.describes(original.lines, place)
+      and result.replayed.follows_laws(left)
+      and every at, line in left { is_preserved(line, result.replayed.book.lines[at]) }
+  }
+
   // The whole book is scored by the rules, and each cell that disagreed with them is listed.
   claim if succeeds and not is_removal { result.replayed.follows_laws(original.lines) }
   claim if succeeds and original.is_well_formed() { result.replayed.book.is_well_formed() }
@@ -65,7 +76,7 @@ pub fn Revision.new(original: Book, change: Change?) -> Revision {
   }
 
   // Apart from that, it's refused just for a delivery after the side is all out, or an out line
-  // that doesn't fit the corrected results.
+  // that doesn't fit. Both are judged after the change.
   spec outcomes = original.lines.map(outcome_on)
   claim if change is some(:correct(given)) {
     every at in 0..original.lines.size {
@@ -74,7 +85,14 @@ pub fn Revision.new(original: Book, change: Change?) -> Revision {
           == is_refused(original.order, original.lines, outcomes.with_item_at(at, given.outcome))
       }
     }
-  } else if change is none {
+  } else if change is some(:remove(place)) {
+    every at in 0..original.lines.size {
+      if removal.applies_to(place, original.lines, at) {
+        left = laws.without(original.lines, at)
+        fails == is_refused(original.order, left, left.map(outcome_on))
+      }
+    }
+  } else {
     fails == is_refused(original.order, original.lines, outcomes)
   }
 

@@ -1,4 +1,4 @@
-// Why a book is still well formed after some of its cells are rewritten.
+// Why a book is still well formed after some of its cells are rewritten, or its lines removed.
 part of book
 
 import ./cell { keeps_gap }
@@ -57,6 +57,26 @@ pub proof fn stays_well_formed(before: Book, after: Book) {
       before.order,
       before.lines[..at].any(gives_order),
     )
+  }
+}
+
+// `kept` has the old index of each line that's left.
+pub proof fn stays_well_formed_without(before: Book, after: Book, kept: [Int]) {
+  require after.order == before.order, after.lines.size == kept.size
+  require every at, was_at in kept {
+    0 <= was_at < before.lines.size and after.lines[at] == before.lines[was_at]
+  }
+
+  require every later in 0..kept.size {
+    every earlier in 0..later { kept[earlier] < kept[later] }
+  }
+
+  require every at, line in before.lines { line.entry is not :verbatim(_) or kept.has(at) }
+  claim if before.is_well_formed() { after.is_well_formed() }
+
+  if not before.is_well_formed() { return }
+  prove every at, was_at in kept {
+    after.lines[..at].any(gives_order) == before.lines[..was_at].any(gives_order)
   }
 }
 

@@ -6,6 +6,8 @@ import ./innings { BattingOrder }
 import ./laws { Positions, positions_after, positions_before, seen_out }
 import ./out_lines
 import ./outcome { Outcome }
+import ./places { Place }
+import ./removal
 import ./replay { Replay, Wicket }
 
 // From one delivery to the next, the name changes just when the batters swapped an odd number of
@@ -171,6 +173,55 @@ pub proof fn nobody_bats_once_out(replayed: Replay, typed: [Line], wicket: Wicke
   }
 
   stays_away(order, lines, wicket.batter, wicket.index + 1, at)
+}
+
+// A removal takes out the one delivery that she named, and no other. It takes nothing that's
+// certain, and no line that isn't a delivery or an out line.
+pub proof fn a_removal_takes_one_delivery(lines: [Line], place: Place, index: Int) {
+  require removal.applies_to(place, lines, index)
+
+  spec left = laws.without(lines, index)
+  claim left.filter(laws.is_delivery)
+    == lines[..index].filter(laws.is_delivery) + lines[index + 1..].filter(laws.is_delivery)
+  claim left.filter(is_never_removed) == lines.filter(is_never_removed)
+
+  keeps_other_deliveries(lines, index, lines.size)
+  keeps_other_lines(lines, place, index, lines.size)
+}
+
+spec fn is_never_removed(line: Line) -> Bool {
+  laws.has_certain(line) or line.entry is :verbatim(_) | :tally(_)
+}
+
+proof fn keeps_other_deliveries(lines: [Line], index: Int, count: Int) {
+  require 0 <= index < lines.size, 0 <= count <= lines.size, laws.is_delivery(lines[index])
+  claim laws.staying(lines, index, count).map(at => lines[at]).filter(laws.is_delivery)
+    == if count <= index {
+      lines[..count].filter(laws.is_delivery)
+    } else {
+      lines[..index].filter(laws.is_delivery) + lines[index + 1..count].filter(laws.is_delivery)
+    }
+
+  if count > 0 { keeps_other_deliveries(lines, index, count - 1) }
+}
+
+proof fn keeps_other_lines(lines: [Line], place: Place, index: Int, count: Int) {
+  require removal.applies_to(place, lines, index), 0 <= count <= lines.size
+  claim laws.staying(lines, index, count).map(at => lines[at]).filter(is_never_removed)
+    == lines[..count].filter(is_never_removed)
+
+  if count > 0 { keeps_other_lines(lines, place, index, count - 1) }
+}
+
+// How a batter was out never passes to another delivery, and isn't lost from one that stays.
+pub proof fn an_out_line_stays_with_its_delivery(lines: [Line], index: Int, at: Int) {
+  require 0 <= index < lines.size, laws.is_delivery(lines[index])
+  require 0 <= at < lines.size, lines[at].entry is :dismissal(_)
+
+  spec kept = laws.staying(lines, index, lines.size)
+  claim if lines[..at].find_last_where(laws.is_delivery) is some(its_own) {
+    kept.has(at) == kept.has(its_own)
+  }
 }
 
 spec fn is_away(positions: Positions, batter: [u8]) -> Bool {

@@ -9,10 +9,11 @@ contradicts something that you marked as certain. It prints the scorecard too.
 `stet build` writes the program to tmp/main. Copy that onto your PATH as `scorebook`.
 
     scorebook correct FILE BALL RESULT   # replace one result, then replay the innings
+    scorebook remove FILE BALL           # delete one delivery, then replay the innings
     scorebook replay FILE                # just replay, as after adding a missed ball by hand
     scorebook card FILE                  # print the scorecard
 
-The first two rewrite the file in place. With `--dry-run`, they only report what would change.
+The first three rewrite the file in place. With `--dry-run`, they only report what would change.
 
 Say that match.txt holds this:
 
@@ -47,9 +48,9 @@ The two was really a single:
       line 7: you saw batter Asha, but the replay has Ben
     Asha 2 + Ben 4 + Cal 0 + extras 1 = 7/1
 
-BALL is the number that the file has now. A wide, a no-ball or a line between balls shares its number
-with the next ball, so name one of those by its line, as in
-`scorebook correct match.txt line:6 2wd`.
+BALL is the number that the file has now. A wide, a no-ball or a line between balls shares its
+number with the next ball, so name one of those by its line, as in `scorebook correct match.txt
+line:6 2wd`.
 
 `correct` compares the replays before and after the correction. If a delivery dismisses someone in
 both, but a different batter, it's listed between the rewrites and the contradictions:
@@ -63,6 +64,30 @@ The exit code is 0 if all agrees, 1 if there are contradictions (the file is sti
 the command was refused or the file couldn't be read or saved, and 3 if the report couldn't be
 printed.
 
+### Removing a ball
+
+`remove` deletes a delivery's line, and any out line that belongs to it. It can be a wide or a line
+between balls too. Every other line stays. For the book above, before its correction:
+
+    $ scorebook remove match.txt line:6
+    Removed line 6: wd
+    Rewritten:
+      line 6: score 8/0 -> 7/0
+      line 7: score 8/1 -> 7/1
+      line 11: extras 1 -> 0
+      line 12: total 8/1 -> 7/1
+    Asha 7 + Ben 0 + Cal 0 + extras 0 = 7/1
+
+BALL, `--dry-run`, the exit codes and the report are as for `correct`.
+
+- The first line has the delivery's old line number, and ends `, with its out line` if it had one.
+  The rest numbers the lines as the saved file has them, in a dry run too.
+- `Wickets moved` compares each delivery that's left with itself before the removal.
+- The book is judged after the removal, so that can mend one that's refused. A refusal leaves the
+  file as it was, and numbers the lines as they still stand.
+- A delivery is refused if it or its out line has anything marked as certain. Take off the `!`
+  first.
+
 ## The file
 
 A file is UTF-8 text whose lines end with LF or CR LF, and it holds one innings.
@@ -73,7 +98,8 @@ A file is UTF-8 text whose lines end with LF or CR LF, and it holds one innings.
 - A line that begins with `=` gives a batter's runs, the extras or the total at that point.
 - A comment runs from `#` to the end of the line.
 - `!` after a name, a number or a result marks it as certain. It's never overwritten, even by
-  `correct`. If it's a batter, the replay gives that batter the strike and goes on from there.
+  `correct`, or deleted by `remove`. If it's a batter, the replay gives that batter the strike and
+  goes on from there.
 - Any other name or figure, apart from a result, is derived. Type `?` to have it filled in.
 
 | Result | Meaning |
@@ -126,7 +152,7 @@ ball, and who gets its runs. A trade is reported as a contradiction on the out l
 
 The book is refused if an out line's delivery is missing, has no wicket or has another out line, or
 if both names are certain and can't fit: different for `W`, or the same for `Wn`. That's judged
-after any correction.
+after any correction or removal.
 
 ## The card
 
@@ -151,15 +177,17 @@ after any correction.
 
 Any contradictions follow the card, and the exit codes and refusals are `replay`'s. A card is also
 refused if a certain name is of a batter who's already out, as in `Ben was already out on line 5`.
-`correct` and `replay` accept that book.
+The other commands accept that book.
 
 ## What's proved, and what's tested
 
-These are proved of the whole book, for every correction and replay that isn't refused:
+These are proved of the whole book, for every correction, removal and replay that isn't refused:
 
 - **Nothing of yours is lost.** A correction replaces the one result that you named, and never a
   certain one. Every other result, every comment, indent, tab and line ending, how each batter was
-  out, and everything marked as certain stays on its line.
+  out, and everything marked as certain stays on its line, unless that's a line that you removed.
+- **A removal takes out exactly one delivery,** the one that you named, with any out line that
+  belongs to it, and nothing that's certain. All other lines stay, in order.
 - **Every derived name and figure is right,** on deliveries, out lines and `=` lines. A score is the
   sum of the results so far, with their count of wickets. A ball's number counts just the legal
   balls. A batter's figure is the runs off the bat on the deliveries that have that name.
@@ -168,7 +196,8 @@ These are proved of the whole book, for every correction and replay that isn't r
   gets that ball's runs, and the replay goes on from there.
 - **The batter on an out line is the one who's out** on its delivery, whether you saw him or not.
 - **Each moved wicket is found.** The report is made from a list of exactly those deliveries that
-  dismiss a different batter after the correction, with both names.
+  dismiss a different batter after the correction or removal, with both names. The list is empty if
+  the book would have been refused before.
 - **An over has six legal balls that were really bowled,** going by the results as you typed them. A
   line between balls isn't one of them. It adds nothing to the score but its penalty. Once any
   batter whom you saw on it has the strike, whoever doesn't retire stays at the same end.
@@ -191,10 +220,10 @@ These are proved of every card:
   be replayed just when a certain name is of a batter who's already out.
 
 It's also proved that the file, ball and result on the command line are the ones that are used, and
-that a dry run works out the same correction without saving it. Once the command line and the book
-have been read, a run is refused only if you didn't name exactly one delivery, its result is
-certain, there's a delivery after the side is all out, an out line doesn't fit, the file can't be
-saved, or there's no card for the reason above.
+that a dry run works out the same change without saving it. Once the command line and the book
+have been read, a run is refused only if you didn't name exactly one delivery, it would
+replace or remove something certain, there's a delivery after the side is all out, an out line
+doesn't fit, the file can't be saved, or there's no card for the reason above.
 
 The proofs rely on Stet's libraries, and say nothing of a run that panics or runs out of memory. A
 sum that overflowed would stop the run before it saved, and that's checked at run time. To judge the
@@ -209,8 +238,8 @@ These are only tested:
 - Which line a refusal names.
 - On a card, which kind each extra is, the text of how a batter was out, and whether one who isn't
   out is `not out`, `retired` or `did not bat`.
-- Putting the report and the card into words, with the old result that the report quotes and the
-  order of the moved wickets. Whole corrected books, their reports and their cards are compared with
-  a separate model of the laws.
-- That a correction is saved in full or not at all, under simulated crashes, power cuts and
-  simultaneous runs.
+- Putting the report and the card into words, with the old result that a correction's report quotes
+  and the order of the moved wickets. Whole books after a correction or a removal, their reports and
+  their cards are compared with a separate model of the laws.
+- That a correction or a removal is saved in full or not at all, under simulated crashes, power cuts
+  and simultaneous runs.

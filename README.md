@@ -49,8 +49,8 @@ The two was really a single:
     Asha 2 + Ben 4 + Cal 0 + extras 1 = 7/1
 
 BALL is the number that the file has now. A wide, a no-ball or a line between balls shares its
-number with the next ball, so name one of those by its line, as in `scorebook correct match.txt
-line:6 2wd`.
+number with the next ball, so name one of those by its line, as in
+`scorebook correct match.txt line:6 2wd`.
 
 `correct` compares the replays before and after the correction. If a delivery dismisses someone in
 both, but a different batter, it's listed between the rewrites and the contradictions:

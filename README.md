@@ -183,11 +183,12 @@ The other commands accept that book.
 
 These are proved of the whole book, for every correction, removal and replay that isn't refused:
 
-- **Nothing of yours is lost.** A correction replaces the one result that you named, and never a
-  certain one. Every other result, every comment, indent, tab and line ending, how each batter was
-  out, and everything marked as certain stays on its line, unless that's a line that you removed.
+- **What you wrote stays.** A correction replaces the one result that you named, and never a certain
+  one. Every other result, every comment, indent, tab and line ending, how each batter was out, and
+  everything marked as certain stays on its line.
 - **A removal takes out exactly one delivery,** the one that you named, with any out line that
-  belongs to it, and nothing that's certain. All other lines stay, in order.
+  belongs to it and the comments on those lines. It never takes anything that's certain. All other
+  lines stay, in order.
 - **Every derived name and figure is right,** on deliveries, out lines and `=` lines. A score is the
   sum of the results so far, with their count of wickets. A ball's number counts just the legal
   balls. A batter's figure is the runs off the bat on the deliveries that have that name.
@@ -195,19 +196,16 @@ These are proved of the whole book, for every correction, removal and replay tha
   the next who's waiting replaces one who leaves, and nobody is at both ends. A batter whom you saw
   gets that ball's runs, and the replay goes on from there.
 - **The batter on an out line is the one who's out** on its delivery, whether you saw him or not.
-- **Each moved wicket is found.** The report is made from a list of exactly those deliveries that
-  dismiss a different batter after the correction or removal, with both names. The list is empty if
-  the book would have been refused before.
+- **Each moved wicket is found,** with both names, and no other is. A wicket has moved if the replays
+  before and after the change dismiss different batters on the same delivery. So a name that was
+  already wrong in your file doesn't count, and none are found if the book was refused before.
 - **An over has six legal balls that were really bowled,** going by the results as you typed them. A
   line between balls isn't one of them. It adds nothing to the score but its penalty. Once any
   batter whom you saw on it has the strike, whoever doesn't retire stays at the same end.
 - **The replay's total** is the extras plus the runs of the batters in the batting order.
-- **Each disagreement is found.** The report is made from a list of exactly those names and figures
-  that weren't the replay's, with both values, and whether each was certain. Once the report has
-  been printed, the exit code is 1 if any was, and 0 if not.
-- **The saved text is that book.** Reading keeps every character, the text that's handed over to be
-  saved is the revised book's, and reading it again gives the same book. The replay always uses what
-  a result's text is read as.
+- **Each disagreement is found.** Those are just the names and figures that weren't the replay's.
+  Once the report is printed, the exit code is 1 if any of them was certain, and otherwise 0.
+- **The text to be saved is the whole revised book,** and reading it again gives the same book.
 
 These are proved of every card:
 
@@ -216,14 +214,25 @@ These are proved of every card:
   that the replay gave him.
 - **Each wicket is against one batter** of the batting order, with the right total and ball. Just
   those batters are out. None of them is out twice, or at either end for a later delivery.
-- **`card` never saves the file,** and its exit code is as for a replay. It refuses a book that can
-  be replayed just when a certain name is of a batter who's already out.
+- **`card` never saves the file,** and its exit code is as for a replay. It refuses what `replay`
+  does, and also a book in which a certain name is of a batter who's already out.
 
-It's also proved that the file, ball and result on the command line are the ones that are used, and
-that a dry run works out the same change without saving it. Once the command line and the book
-have been read, a run is refused only if you didn't name exactly one delivery, it would
-replace or remove something certain, there's a delivery after the side is all out, an out line
-doesn't fit, the file can't be saved, or there's no card for the reason above.
+These are proved of the command:
+
+- **It uses the file, ball and result that you gave.** A dry run works out the same change, and
+  doesn't save it.
+- **It doesn't refuse without cause.** Once the command line and the book have been read, a run is
+  refused only if:
+  - you didn't name exactly one delivery
+  - it would replace or remove something certain
+  - there's a delivery after the side is all out
+  - an out line doesn't fit
+  - the file can't be saved
+  - there's no card, for the reason above
+
+**What's printed is only tested.** The proofs cover the moved wickets, disagreements and figures
+that the program works out. They don't show that each one reaches the report or the card, with the
+right names and numbers.
 
 The proofs rely on Stet's libraries, and say nothing of a run that panics or runs out of memory. A
 sum that overflowed would stop the run before it saved, and that's checked at run time. To judge the
@@ -231,15 +240,16 @@ proofs, read the rules in src/laws.stet, and the checks on those rules in src/ha
 
 These are only tested:
 
-- What the notation for a result means, apart from which results count toward the six or are between
-  balls, and which command lines are accepted.
-- That a line which you typed is read as you meant it, or else refused, and the messages for that.
+- What runs and wickets a result stands for, such as three extras for `nb+2b`. The proved figures
+  start from those. Which results count toward the six, or are between balls, is proved.
+- Which command lines are accepted.
+- That the batting order and your other lines are read as you meant them, or else refused, and the
+  messages for that.
 - How many spaces follow a rewritten cell.
 - Which line a refusal names.
 - On a card, which kind each extra is, the text of how a batter was out, and whether one who isn't
   out is `not out`, `retired` or `did not bat`.
-- Putting the report and the card into words, with the old result that a correction's report quotes
-  and the order of the moved wickets. Whole books after a correction or a removal, their reports and
-  their cards are compared with a separate model of the laws.
+- The printed report and card. They're compared with a separate model of the laws, as are whole
+  books after a correction or a removal.
 - That a correction or a removal is saved in full or not at all, under simulated crashes, power cuts
   and simultaneous runs.

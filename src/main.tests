@@ -278,6 +278,49 @@ test "a number that's shared with a line between balls is refused" with scenario
   })
 }
 
+const five_dots = """
+  batters: Asha, Ben, Cal
+  0.1 Asha . 0/0
+  0.2 Asha . 0/0
+  0.3 Asha . 0/0
+  0.4 Asha . 0/0
+  0.5 Asha . 0/0
+
+  """
+
+test "a certain number ends an over that the umpire cut short" with scenarios {
+  typed = five_dots + "1.1! Ben 4 4/0\n1.2 Ben 1 5/0\n1.5! Asha 2 7/0\n1.4 Asha . 7/0\n"
+  report = """
+    Contradictions:
+      line 7: you saw ball 1.1, but the replay has 0.6
+      line 9: you saw ball 1.5, but the replay has 1.3
+    Asha 2 + Ben 5 + Cal 0 + extras 0 = 7/0
+
+    """
+  with_book(typed, () => {
+    expect run_command("replay book") == CommandResult { exit_code: 1, stdout: report }
+    expect read_file("book") == typed
+  })
+}
+
+test "a certain number gives an over a seventh legal ball" with scenarios {
+  typed = five_dots + "0.6 Asha . 0/0\n0.7! Asha! nb+4 5/0\n? ? W ?\n? ? 6 ?\n"
+  scorecard = """
+    Asha: 4 off 8 (1x4, 0x6), out
+    Ben: 6 off 1 (0x4, 1x6), not out
+    Cal: 0 off 0 (0x4, 0x6), not out
+    Extras: 1 (b 0, lb 0, wd 0, nb 1, p 0)
+    Total: 11/1 in 1.1 overs
+    Wicket 1: Asha, at 5 on 0.7
+    Contradictions:
+      line 8: you saw ball 0.7, but the replay has 1.1
+
+    """
+  with_book(typed, () => {
+    expect run_command("card book") == CommandResult { exit_code: 1, stdout: scorecard }
+  })
+}
+
 test "a correction lists the wickets that it moves" with scenarios {
   typed = """
     batters: Asha, Ben, Cal, Dev, Eve

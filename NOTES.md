@@ -4,6 +4,9 @@
 - Should `remove` delete a line that has a `!` on it? It was asked to work on any delivery, but that
   would erase something that's marked as certain, against rule 2. So for now it's refused if the
   delivery or its out line has a certain name, number or result, until the `!` is taken off.
+- Should `0.7!` reach back to an unmarked wide or no-ball just above it? For now a number has its
+  say from its own line on, as a batter who was seen does. So that wide is still 1.1, to the other
+  batter, unless it's marked `0.7!` too.
 
 ## Rules that must always hold
 1. The team's total is the batters' runs plus the extras, and no run is lost or counted twice.
@@ -11,8 +14,8 @@
    disagrees with it.
 3. If I saw who faced a ball, that batter gets its runs, and the replay goes on from there.
 4. The batters change ends after odd runs and after each over. An over ends after six legal balls
-   that were really bowled, whatever is written between them. So a wide, a no-ball, and a penalty or
-   a retirement between balls don't count toward the six.
+   that were really bowled, unless my certain number moves its end. So a wide, a no-ball and a line
+   between balls don't count toward the six.
 5. Every comment stays with its delivery, word for word, and so does how a batter was out.
 6. No result changes but the one that I corrected.
 7. My file is either corrected in full or left as it was.
@@ -29,8 +32,10 @@
 - A contradiction is reported on every run, until the results account for it or its mark is removed.
 - A certain score that's contradicted is kept and reported, and the replay goes on with its own
   total. No runs are invented to close the gap.
-- A certain ball's number is kept and reported like a certain score. It doesn't move the end of the
-  over, which always has six legal balls.
+- A certain number moves an over's end on any delivery, even a wide or a line between balls, and
+  even if it's a correction or a removal that left the over short.
+- If a book stops while a long over is waiting for its extra ball, as after `0.7! Asha wd`, the card
+  counts that over as whole: `1.0 overs`.
 - A batter who was seen trades places with the replay's striker, even if the replay had that batter
   out or still waiting. It's reported, and the count of wickets doesn't change. Only `card` refuses
   the book, and only if he was out.

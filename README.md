@@ -99,7 +99,7 @@ A file is UTF-8 text whose lines end with LF or CR LF, and it holds one innings.
 - A comment runs from `#` to the end of the line.
 - `!` after a name, a number or a result marks it as certain. It's never overwritten, even by
   `correct`, or deleted by `remove`. If it's a batter, the replay gives that batter the strike and
-  goes on from there.
+  goes on from there. If it's a ball's number, it can move the end of an over.
 - Any other name or figure, apart from a result, is derived. Type `?` to have it filled in.
 
 | Result | Meaning |
@@ -137,6 +137,20 @@ as when it hits a helmet, is `.+5p`.
 In all else, a line between balls is a delivery, as a wide is. `correct` can turn one into a ball,
 or a ball into one.
 
+### Miscounted overs
+
+An unmarked over has six legal balls, whatever numbers you typed. If the umpire miscounted, put a `!`
+on the first number that shows it, even if that's a wide's. It moves an over's end in just two ways:
+
+- The next over's first number ends this over, if this one has had a legal ball. So after five
+  balls, write `1.1!`.
+- One past the last over's final ball, with no legal ball since, gives that over one more legal
+  ball. So write `0.7!` for a seventh, and then `0.8!` for an eighth.
+
+The batters change ends where the over really ended, which is settled before any batter whom you saw
+trades places, and later numbers follow on. The number is still reported as a contradiction. Any
+other certain number that disagrees is kept and reported, and moves nothing.
+
 ### Out lines
 
     0.4 Ben W 8/1
@@ -172,7 +186,8 @@ after any correction or removal.
 - A dismissed batter's line ends with how, or else `out`. One who retired, and was at neither end
   for any later delivery, is `retired`. One who was never at either end for a delivery
   `did not bat`. The rest are `not out`. This goes by the ends after each delivery's trades.
-- `nb+2b` is one no-ball and two byes, and `3wd` is three wides. Six legal balls are `1.0 overs`.
+- `nb+2b` is one no-ball and two byes, and `3wd` is three wides. Six legal balls are `1.0 overs`,
+  and so is a miscounted over.
 - Each wicket has the team's runs after its delivery, and that delivery's number.
 
 Any contradictions follow the card, and the exit codes and refusals are `replay`'s. A card is also
@@ -191,17 +206,19 @@ These are proved of the whole book, for every correction, removal and replay tha
   lines stay, in order.
 - **Every derived name and figure is right,** on deliveries, out lines and `=` lines. A score is the
   sum of the results so far, with their count of wickets. A ball's number counts just the legal
-  balls. A batter's figure is the runs off the bat on the deliveries that have that name.
-- **The strike follows the laws.** The batters swap after odd runs and after every sixth legal ball,
+  balls, in overs whose ends your certain numbers move in just the two ways above. A batter's figure
+  is the runs off the bat on the deliveries that have that name.
+- **The strike follows the laws.** The batters swap after odd runs and wherever an over ends,
   the next who's waiting replaces one who leaves, and nobody is at both ends. A batter whom you saw
   gets that ball's runs, and the replay goes on from there.
 - **The batter on an out line is the one who's out** on its delivery, whether you saw him or not.
 - **Each moved wicket is found,** with both names, and no other is. A wicket has moved if the replays
   before and after the change dismiss different batters on the same delivery. So a name that was
   already wrong in your file doesn't count, and none are found if the book was refused before.
-- **An over has six legal balls that were really bowled,** going by the results as you typed them. A
-  line between balls isn't one of them. It adds nothing to the score but its penalty. Once any
-  batter whom you saw on it has the strike, whoever doesn't retire stays at the same end.
+- **An over has six legal balls that were really bowled,** unless a certain number says otherwise.
+  That goes by the results as you typed them, and holds again after a miscounted over.
+- **A line between balls isn't one of the six.** It adds nothing to the score but its penalty. Once
+  whatever is certain on it has had its say, whoever doesn't retire stays at the same end.
 - **The replay's total** is the extras plus the runs of the batters in the batting order.
 - **Each disagreement is found.** Those are just the names and figures that weren't the replay's.
   Once the report is printed, the exit code is 1 if any of them was certain, and otherwise 0.
@@ -247,8 +264,8 @@ These are only tested:
   messages for that.
 - How many spaces follow a rewritten cell.
 - Which line a refusal names.
-- On a card, which kind each extra is, the text of how a batter was out, and whether one who isn't
-  out is `not out`, `retired` or `did not bat`.
+- On a card, how the overs are written, which kind each extra is, the text of how a batter was out,
+  and whether one who isn't out is `not out`, `retired` or `did not bat`.
 - The printed report and card. They're compared with a separate model of the laws, as are whole
   books after a correction or a removal.
 - That a correction or a removal is saved in full or not at all, under simulated crashes, power cuts

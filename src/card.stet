@@ -5,13 +5,14 @@ import ./cell { Cell }
 import ./laws
 import ./out_lines
 import ./outcome { Outcome }
+import ./overs { Over }
 import ./replay { Replay, Wicket }
 
 pub data Card {
   batters: List<Batting>,
   extras: Extras,
   total: Int,
-  legal_balls: Size,
+  over: Over,
   wickets: List<Wicket>,
 }
 
@@ -36,7 +37,7 @@ pub fn Card.new(replayed: Replay) -> Card {
   claim fails == is_seen_after_out(scored, replayed.wickets)
   claim if succeeds {
     result.total == scored.sum(laws.runs_scored)
-      and result.legal_balls == scored.count(laws.is_legal_ball)
+      and result.over.count() == laws.over_after(scored)
       and result.wickets == replayed.wickets
       and are_extras_of(scored, result.extras)
   }
@@ -64,7 +65,7 @@ pub fn Card.new(replayed: Replay) -> Card {
     }),
     extras: count_extras(lines),
     total: innings.total,
-    legal_balls: innings.legal_balls,
+    over: innings.over,
     wickets: replayed.wickets,
   }
 }

@@ -12,7 +12,8 @@ import ./replay { Replay, Wicket }
 
 // From one delivery to the next, the name changes just when the batters swapped an odd number of
 // times. That's so even if the first name was one that she saw, and the replay had another.
-// Only a batter whom she saw on the second, or saw dismissed on it, has a say against that.
+// They swap for an over just when the two are in different overs, however long those were. Only a
+// batter whom she saw on the second, or saw dismissed on it, has a say against that.
 pub proof fn strike_follows_the_runs(replayed: Replay, typed: [Line], first: Int, second: Int) {
   require replayed.follows_laws(typed), 0 <= first < second < typed.size
   require every line in replayed.book.lines[first + 1..second] { line.entry is not :delivery(_) }
@@ -23,7 +24,7 @@ pub proof fn strike_follows_the_runs(replayed: Replay, typed: [Line], first: Int
       and this.outcome.departure is none
       and not next.batter.is_certain
       and seen_out(lines[second + 1..]) is none {
-    ends_over = this.outcome.call == :legal and lines[..=first].count(laws.is_legal_ball) % 6 == 0
+    ends_over = number_of(lines, first).0 != number_of(lines, second).0
     ran_odd = ((this.outcome.off_bat + this.outcome.byes) % 2 == 1) != this.outcome.crossed
     (next.batter.text != this.batter.text) == (ran_odd != ends_over)
   }
@@ -32,18 +33,64 @@ pub proof fn strike_follows_the_runs(replayed: Replay, typed: [Line], first: Int
   nobody_is_in_two_places(replayed.book.order, lines[..first], none)
 }
 
-// An over ends after six legal balls that were really bowled, whatever is written between them.
-// This goes by the results as she typed them, and not by what the program took them for.
-pub proof fn an_over_has_six_balls(replayed: Replay, typed: [Line], at: Int) {
-  require replayed.follows_laws(typed), 0 <= at < typed.size
+// The over that the replay puts this line in, and its place there.
+spec fn number_of(lines: [Line], at: Int) -> (Int, Int) {
+  require 0 <= at < lines.size
+
+  laws.over_for(lines[..at], lines[at]).next()
+}
+
+// An over ends after six legal balls that were really bowled, whatever is written between them,
+// unless a certain number says otherwise. That holds from the top of the book, and again from the
+// start of any over, so one that was miscounted doesn't put the later ones out. This goes by the
+// results as she typed them, and not by what the program took them for.
+pub proof fn an_over_has_six_balls(replayed: Replay, typed: [Line], over: Int, from: Int, at: Int) {
+  require replayed.follows_laws(typed), 0 <= from <= at < typed.size
+  require (from == 0 and over == 0) or number_of(replayed.book.lines, from) == (over, 1)
+  require marks_go_by_sixes(replayed.book.lines, over, from, at)
 
   spec lines = replayed.book.lines
   claim if lines[at].entry is :delivery(Delivery { ball, .. }) and not ball.is_certain {
-    ball.text == laws.spell_ball(lines[..at].count(is_one_of_the_six))
+    ball.text == number_by_sixes(over, lines[from..at])
   }
 
-  // Each delivery's outcome is the one that its text stands for.
-  prove every line in lines { is_one_of_the_six(line) == laws.is_legal_ball(line) }
+  counts_by_sixes(lines, over, from, at)
+}
+
+// The next ball's number, if these lines begin this over and every over has six balls.
+spec fn number_by_sixes(over: Int, lines: [Line]) -> [u8] {
+  balls = lines.count(is_one_of_the_six)
+  laws.spell_ball(over + balls / 6, balls % 6 + 1)
+}
+
+spec fn marks_go_by_sixes(lines: [Line], over: Int, from: Int, to: Int) -> Bool {
+  require 0 <= from <= to < lines.size
+
+  every at in from + 1..=to {
+    if lines[at].entry is :delivery(Delivery { ball, .. }) and ball.is_certain {
+      ball.text == number_by_sixes(over, lines[from..at])
+    }
+  }
+}
+
+proof fn counts_by_sixes(lines: [Line], over: Int, from: Int, to: Int) {
+  require 0 <= from <= to < lines.size, number_of(lines, from) == (over, 1)
+  require marks_go_by_sixes(lines, over, from, to)
+
+  spec balls = lines[from..to].count(is_one_of_the_six)
+  spec count = laws.over_for(lines[..to], lines[to])
+  claim count.next() == (over + balls / 6, balls % 6 + 1)
+  claim count.has_ended() or count.length == 6
+
+  if from == to { return }
+  counts_by_sixes(lines, over, from, to - 1)
+  before = laws.over_after(lines[..to])
+  overs_are_spelled_apart(before.number, before.bowled + 1)
+}
+
+proof fn overs_are_spelled_apart(over: Int, ball: Int) {
+  require over >= 0, ball >= 0
+  claim laws.spell_ball(over, ball) != laws.spell_ball(over + 1, 1)
 }
 
 spec fn is_one_of_the_six(line: Line) -> Bool {
@@ -59,7 +106,7 @@ pub proof fn nothing_is_bowled_between_balls(replayed: Replay, typed: [Line], at
   spec lines = replayed.book.lines
   claim if lines[at].entry is :delivery(this) and laws.is_between_balls(this.result.text) {
     Outcome { penalty, departure, .. } = this.outcome
-    before = positions_before(order, lines, at).facing(this.batter.text)
+    before = laws.positions_for(order, lines[..at], lines[at]).facing(this.batter.text)
     after = positions_before(order, lines, at + 1)
     laws.runs_scored(lines[at]) == penalty
       and laws.extras_on(lines[at]) == penalty
@@ -157,7 +204,8 @@ pub proof fn nobody_bats_once_out(replayed: Replay, typed: [Line], wicket: Wicke
   spec order = replayed.book.order
   spec lines = replayed.book.lines
   claim if lines[at].entry is :delivery(delivery) {
-    ends = positions_before(order, lines, at).after_trades(delivery, seen_out(lines[at + 1..]))
+    ends = laws.positions_for(order, lines[..at], lines[at])
+      .after_trades(delivery, seen_out(lines[at + 1..]))
     wicket.batter != ends.striker
       and wicket.batter != ends.non_striker
       and wicket.batter != delivery.batter.text
@@ -278,6 +326,7 @@ proof fn nobody_moves_between_deliveries(order: BattingOrder, lines: [Line], fro
   require 0 <= from <= to <= lines.size
   require every line in lines[from..to] { line.entry is not :delivery(_) }
   claim positions_before(order, lines, to) == positions_before(order, lines, from)
+  claim laws.over_after(lines[..to]) == laws.over_after(lines[..from])
 
   if from < to { nobody_moves_between_deliveries(order, lines, from, to - 1) }
 }

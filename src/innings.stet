@@ -1,8 +1,7 @@
 // The state of an innings between two deliveries, and the laws that move it on.
 import ./laws { Positions }
 import ./outcome { Departure, Outcome }
-
-pub const balls_per_over = 6
+import ./overs { Over }
 
 // The batters' names, with the one who faces the first ball first.
 pub type BattingOrder = List<Text>
@@ -20,7 +19,7 @@ pub type Innings {
   pub readonly extras: Int,
   pub readonly total: Int,
   pub readonly wickets: Int,
-  pub readonly legal_balls: Size,
+  pub readonly over: Over,
   pub readonly is_all_out: Bool,
 }
   claim @total == @runs.values().sum() + @extras
@@ -35,7 +34,7 @@ pub type Innings {
 pub fn Innings.new(order: BattingOrder) -> Innings {
   claim result.striker == order[0] and result.non_striker == order[1]
   claim result.waiting == order[2..] and result.wickets == 0 and not result.is_all_out
-  claim result.total == 0 and result.legal_balls == 0
+  claim result.total == 0 and result.over.count() == laws.over_after([])
 
   Innings {
     striker: order[0],
@@ -46,7 +45,7 @@ pub fn Innings.new(order: BattingOrder) -> Innings {
     extras: 0,
     total: 0,
     wickets: 0,
-    legal_balls: 0,
+    over: Over.first(),
     is_all_out: false,
   }
 }
@@ -72,12 +71,15 @@ pub fn Innings.score(self) -> Text {
   "{@total}/{@wickets}"
 }
 
-// The number of the next delivery, from 0.1 to 0.6 in the first over. One that doesn't count toward
-// the six has the same number as the delivery after it.
-pub fn Innings.next_ball(self) -> Text {
-  claim result == laws.spell_ball(@legal_balls)
+// The scorer is certain of the next delivery's number. If that ends the over, the batters change
+// ends, and if it shows that the over hadn't ended, they change back.
+pub fn Innings.settle_over(edit self, ball: Str) {
+  claim @over.count() == (old @over).count().with_certain(ball)
+  claim @positions() == (old self).positions().after_move((old @over).count(), @over.count())
 
-  "{@legal_balls / balls_per_over}.{@legal_balls % balls_per_over + 1}"
+  had_ended = @over.has_ended()
+  @over.move_end_for(ball)
+  if @over.has_ended() != had_ended { @swap_batters() }
 }
 
 // Has `batter` trade places with the striker, whether from the other end, from among those who are
@@ -85,7 +87,7 @@ pub fn Innings.next_ball(self) -> Text {
 pub fn Innings.give_strike(edit self, batter: Str) {
   claim @striker == batter
   claim if batter == old @non_striker { @non_striker == old @striker }
-  claim @runs == old @runs and @extras == old @extras and @legal_balls == old @legal_balls
+  claim @runs == old @runs and @extras == old @extras and @over == old @over
   claim @wickets == old @wickets and @is_all_out == old @is_all_out
   claim @positions() == (old self).positions().facing(batter)
 
@@ -100,7 +102,7 @@ pub fn Innings.give_strike(edit self, batter: Str) {
 
 // Has `batter` trade places with whoever this outcome would dismiss, as `give_strike` does.
 pub fn Innings.trade_for_wicket(edit self, batter: Str, outcome: Outcome) {
-  claim @runs == old @runs and @extras == old @extras and @legal_balls == old @legal_balls
+  claim @runs == old @runs and @extras == old @extras and @over == old @over
   claim @wickets == old @wickets and @is_all_out == old @is_all_out
   claim @positions() == (old self).positions().about_to_lose(batter, outcome)
 
@@ -126,18 +128,18 @@ pub fn Innings.play(edit self, outcome: Outcome) {
       + outcome.penalty
       + if outcome.call is :wide | :no_ball { 1 } else { 0 }
 
-  claim @legal_balls == old @legal_balls + if outcome.call == :legal { 1 } else { 0 }
+  claim @over.count() == (old @over).count().after_ball(outcome)
 
   claim @wickets == old @wickets + if laws.is_wicket(outcome) { 1 } else { 0 }
   claim @is_all_out == (laws.is_wicket(outcome) and (old @waiting).is_empty())
-  claim @positions() == (old self).positions().after_ball(outcome, old @legal_balls)
+  claim @positions() == (old self).positions().after_ball(outcome, (old @over).count())
 
   // Odd runs, a crossing and the end of an over each swap the batters once.
   claim {
     swaps = outcome.off_bat
       + outcome.byes
       + (if outcome.crossed { 1 } else { 0 })
-      + (if outcome.call == :legal and (old @legal_balls) % 6 == 5 { 1 } else { 0 })
+      + (if outcome.call == :legal and @over.has_ended() { 1 } else { 0 })
     faced = if swaps % 2 == 0 { @striker } else { @non_striker }
     partner = if swaps % 2 == 0 { @non_striker } else { @striker }
     (outcome.departure is some(:striker_out | :striker_retires) or faced == old @striker)
@@ -153,8 +155,8 @@ pub fn Innings.play(edit self, outcome: Outcome) {
   if outcome.departure is some(departure) { @replace_batter(departure) }
   if outcome.changes_ends() { @swap_batters() }
   if outcome.call == :legal {
-    @legal_balls += 1
-    if @legal_balls % balls_per_over == 0 { @swap_batters() }
+    @over.add_legal_ball()
+    if @over.has_ended() { @swap_batters() }
   }
 }
 

@@ -21,19 +21,19 @@ test "odd runs swap the batters" {
 test "the end of an over swaps the batters" {
   expect after(". . . . . .").striker == "Ben"
   expect after(". . . . . 1").striker == "Asha"
-  expect after(". . . . . .").next_ball() == "1.1"
+  expect after(". . . . . .").over.next_ball() == "1.1"
 }
 
 test "wides and no-balls don't count toward the six" {
   expect after(". . . wd . nb .").striker == "Asha"
-  expect after(". . . wd . nb .").next_ball() == "0.6"
+  expect after(". . . wd . nb .").over.next_ball() == "0.6"
   expect after(". . . . . . wd").striker == "Ben"
 }
 
 test "nor does what happens between balls, which never ends an over" {
   between = each("5p", "R", "Rn", "5p+R")
-  expect after(". . . . . {between} {between}").next_ball() == "0.6"
-  expect after(". . . . . . {between}").next_ball() == "1.1"
+  expect after(". . . . . {between} {between}").over.next_ball() == "0.6"
+  expect after(". . . . . . {between}").over.next_ball() == "1.1"
 }
 
 test "nobody changes ends between balls, and a new batter takes the same end" {

@@ -23,10 +23,10 @@ pub spec fn figures(order: BattingOrder, above: [Line], line: Line, seen: [u8]?)
   match line.entry {
     :verbatim(_) => []
     :delivery(delivery) => [
-      Figure { column: "ball", text: spell_ball(above.count(is_legal_ball)) },
+      Figure { column: "ball", text: over_after(above).next_ball() },
       Figure {
         column: "batter",
-        text: positions_after(order, above, none).due_to_face(delivery, seen),
+        text: positions_for(order, above, line).due_to_face(delivery, seen),
       },
       Figure { column: "score", text: score(above + [line]) },
     ]
@@ -152,7 +152,7 @@ pub spec fn due_out(order: BattingOrder, lines: [Line]) -> [u8] {
 // Who's out on a line that takes a wicket.
 pub spec fn dismissed(order: BattingOrder, above: [Line], line: Line, seen: [u8]?) -> [u8] {
   :delivery(delivery) = line.entry else return []
-  positions_after(order, above, none).after_trades(delivery, seen).dismissed_by(delivery.outcome)
+  positions_for(order, above, line).after_trades(delivery, seen).dismissed_by(delivery.outcome)
 }
 
 // Whether there's a delivery after all but one of the batters are out.
@@ -197,10 +197,6 @@ pub spec fn extras_on(line: Line) -> Int {
   outcome.byes + outcome.penalty + if outcome.call is :wide | :no_ball { 1 } else { 0 }
 }
 
-pub spec fn is_legal_ball(line: Line) -> Bool {
-  line.entry is :delivery(delivery) and delivery.outcome.call == :legal
-}
-
 // Whether a result, as it's typed, is a ball that was bowled and was neither a wide nor a no-ball.
 pub spec fn counts_toward_six(result: Str) -> Bool {
   not is_between_balls(result)
@@ -221,10 +217,62 @@ pub spec fn takes_wicket(line: Line) -> Bool {
   line.entry is :delivery(delivery) and is_wicket(delivery.outcome)
 }
 
+// The over of the last legal ball, which has had `bowled` of them and is to have `length`.
+pub spec data OverCount { number: Int, bowled: Int, length: Int }
+
+pub spec fn over_after(lines: [Line]) -> OverCount {
+  claim result.number >= 0 and result.bowled >= 0 and result.number + result.bowled <= lines.size
+  claim result.bowled > 0 or result.length == 6
+
+  last = lines.last() else return OverCount { number: 0, bowled: 0, length: 6 }
+  before = over_after(lines[..lines.size - 1])
+  :delivery(delivery) = last.entry else return before
+  before.settled_by(delivery).after_ball(delivery.outcome)
+}
+
+// The count just before this line is played, once its number has had its say.
+pub spec fn over_for(above: [Line], line: Line) -> OverCount {
+  :delivery(delivery) = line.entry else return over_after(above)
+  over_after(above).settled_by(delivery)
+}
+
+pub spec fn OverCount.settled_by(self, delivery: Delivery) -> OverCount {
+  if delivery.ball.is_certain { @with_certain(delivery.ball.text) } else { self }
+}
+
+// The two ways in which a certain number moves the end of an over.
+pub spec fn OverCount.with_certain(self, ball: [u8]) -> OverCount {
+  if ball == spell_ball(@number, @bowled + 1) and @has_ended() {
+    OverCount { ..self, length: @bowled + 1 }
+  } else if ball == spell_ball(@number + 1, 1) and @bowled > 0 {
+    OverCount { ..self, length: @bowled }
+  } else {
+    self
+  }
+}
+
+pub spec fn OverCount.after_ball(self, outcome: Outcome) -> OverCount {
+  if outcome.call == :legal { @after_legal_ball() } else { self }
+}
+
+pub spec fn OverCount.after_legal_ball(self) -> OverCount {
+  (number, bowled) = @next()
+  OverCount { number, bowled, length: if @has_ended() { 6 } else { @length } }
+}
+
+pub spec fn OverCount.has_ended(self) -> Bool { @bowled == @length }
+
+// The next delivery's over, and its place in that over.
+pub spec fn OverCount.next(self) -> (Int, Int) {
+  if @has_ended() { (@number + 1, 1) } else { (@number, @bowled + 1) }
+}
+
+pub spec fn OverCount.next_ball(self) -> [u8] { spell_ball(@next().0, @next().1) }
+
 // Where the batters are. The first of `waiting` is next in.
 pub spec data Positions { striker: [u8], non_striker: [u8], waiting: [[u8]] }
 
-// Only the results and the batters who were seen have a say in this. `seen` is `seen_out` of
+// Only the results and the certain names and numbers have a say in this. `seen` is `seen_out` of
 // the lines that follow, since an out line has its say before the delivery above it.
 pub spec fn positions_after(order: BattingOrder, lines: [Line], seen: [u8]?) -> Positions {
   last = lines.last()
@@ -233,7 +281,7 @@ pub spec fn positions_after(order: BattingOrder, lines: [Line], seen: [u8]?) -> 
   before =
     positions_after(order, above, if is_delivery_or_out_line(last) { seen_on(last) } else { seen })
   :delivery(delivery) = last.entry else return before
-  before.after_delivery(delivery, seen, above.count(is_legal_ball))
+  before.after_delivery(delivery, seen, over_after(above))
 }
 
 pub spec fn positions_before(order: BattingOrder, lines: [Line], at: Int) -> Positions {
@@ -242,13 +290,24 @@ pub spec fn positions_before(order: BattingOrder, lines: [Line], at: Int) -> Pos
   positions_after(order, lines[..at], seen_out(lines[at..]))
 }
 
+// Where the batters are once this line's number has had its say, and before any trade.
+pub spec fn positions_for(order: BattingOrder, above: [Line], line: Line) -> Positions {
+  positions_after(order, above, none).after_move(over_after(above), over_for(above, line))
+}
+
 pub spec fn Positions.after_delivery(
   self,
   delivery: Delivery,
   seen: [u8]?,
-  legal_balls_before: Int,
+  over: OverCount,
 ) -> Positions {
-  @after_trades(delivery, seen).after_ball(delivery.outcome, legal_balls_before)
+  settled = over.settled_by(delivery)
+  @after_move(over, settled).after_trades(delivery, seen).after_ball(delivery.outcome, settled)
+}
+
+// The batters change ends if a certain number has moved the next delivery to another over.
+pub spec fn Positions.after_move(self, before: OverCount, after: OverCount) -> Positions {
+  if after.next().0 == before.next().0 { self } else { @swapped() }
 }
 
 // First a batter who was seen on the ball has the strike, and then one who was seen out trades.
@@ -288,10 +347,13 @@ pub spec fn Positions.facing(self, seen: [u8]) -> Positions {
   }
 }
 
-pub spec fn Positions.after_ball(self, outcome: Outcome, legal_balls_before: Int) -> Positions {
+pub spec fn Positions.after_ball(self, outcome: Outcome, over: OverCount) -> Positions {
   batting = @after_departure(outcome)
-  if swaps(outcome, legal_balls_before) % 2 == 0 { return batting }
-  Positions { ..batting, striker: batting.non_striker, non_striker: batting.striker }
+  if swaps(outcome, over) % 2 == 0 { batting } else { batting.swapped() }
+}
+
+spec fn Positions.swapped(self) -> Positions {
+  Positions { ..self, striker: @non_striker, non_striker: @striker }
 }
 
 // The next batter takes the place of one who leaves, and one who retires goes to the end of the
@@ -308,12 +370,12 @@ spec fn Positions.after_departure(self, outcome: Outcome) -> Positions {
   }
 }
 
-// How often the batters change ends: for each run, for a crossing and after every sixth legal ball.
-pub spec fn swaps(outcome: Outcome, legal_balls_before: Int) -> Int {
+// How often the batters change ends: for each run, for a crossing and after an over's last ball.
+pub spec fn swaps(outcome: Outcome, over: OverCount) -> Int {
   outcome.off_bat
     + outcome.byes
     + (if outcome.crossed { 1 } else { 0 })
-    + (if outcome.call == :legal and legal_balls_before % 6 == 5 { 1 } else { 0 })
+    + (if outcome.call == :legal and over.after_legal_ball().has_ended() { 1 } else { 0 })
 }
 
 pub spec fn is_wicket(outcome: Outcome) -> Bool {
@@ -324,6 +386,6 @@ pub spec fn spell_score(runs: Int, wickets: Int) -> [u8] {
   signed_decimal(runs) + "/" + signed_decimal(wickets)
 }
 
-pub spec fn spell_ball(legal_balls_before: Int) -> [u8] {
-  signed_decimal(legal_balls_before / 6) + "." + signed_decimal(legal_balls_before % 6 + 1)
+pub spec fn spell_ball(over: Int, ball: Int) -> [u8] {
+  signed_decimal(over) + "." + signed_decimal(ball)
 }

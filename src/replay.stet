@@ -159,31 +159,39 @@ fn replay_delivery(
   require not innings.is_all_out
   proved require not laws.names_clash(delivery.batter, delivery.outcome, seen_out)
 
+  spec over = (old innings).over.count()
+  spec ready = (old innings).positions().after_move(over, over.settled_by(old delivery))
+
   // The line names the batter who was seen, or else the one on strike after the trades, and
   // that's who gets its runs.
   claim delivery.batter.text
     == if (old delivery).batter.is_certain {
       (old delivery).batter.text
     } else {
-      (old innings).positions().after_trades(old delivery, seen_out).striker
+      ready.after_trades(old delivery, seen_out).striker
     }
 
   claim innings.runs_of(delivery.batter.text)
     == (old innings).runs_of(delivery.batter.text) + delivery.outcome.off_bat
   claim delivery.score.is_certain or delivery.score.text == innings.score()
 
-  claim innings.positions()
-    == (old innings).positions().after_delivery(delivery, seen_out, (old innings).legal_balls)
+  claim innings.positions() == (old innings).positions().after_delivery(delivery, seen_out, over)
+  claim innings.over.count() == over.settled_by(delivery).after_ball(delivery.outcome)
 
   // A contradiction is reported just when something certain isn't what the replay has.
   claim result.any(difference => difference.is_certain)
-    == (contradicts(delivery.ball, (old innings).next_ball())
-      or contradicts(delivery.batter, (old innings).striker)
+    == (contradicts(delivery.ball, over.next_ball())
+      or contradicts(delivery.batter, ready.striker)
       or contradicts(delivery.score, innings.score()))
 
   var differences = List<Difference>()
-  ball = innings.next_ball()
+  var ball = innings.over.next_ball()
   reconcile(edit delivery.ball, "ball", ball, edit differences)
+  if delivery.ball.is_certain {
+    innings.settle_over(delivery.ball.text)
+    ball = innings.over.next_ball()
+  }
+
   if delivery.batter.is_certain {
     reconcile(edit delivery.batter, "batter", innings.striker, edit differences)
     innings.give_strike(delivery.batter.text)
@@ -253,7 +261,7 @@ pub spec fn are_wickets_of(lines: [Line], wickets: [Wicket]) -> Bool {
     wicket.index < lines.size
       and laws.takes_wicket(lines[wicket.index])
       and lines[..wicket.index].count(laws.takes_wicket) == fallen
-      and wicket.ball == laws.spell_ball(lines[..wicket.index].count(laws.is_legal_ball))
+      and wicket.ball == laws.over_for(lines[..wicket.index], lines[wicket.index]).next_ball()
       and wicket.total == lines[..=wicket.index].sum(runs_scored)
   }
 }
@@ -301,7 +309,7 @@ spec fn is_innings_of(scorebook: Book, innings: Innings) -> Bool {
     and innings.is_all_out == (innings.wickets == order.size - 1)
     and innings.waiting.size == max(order.size - 2 - innings.wickets, 0)
     and innings.wickets < order.size
-    and innings.legal_balls == lines.count(laws.is_legal_ball)
+    and innings.over.count() == laws.over_after(lines)
     and every batter: Text { innings.runs_of(batter) == laws.runs_of(lines, batter) }
 }
 
@@ -367,4 +375,6 @@ pub spec fn keeps_certain(before: Cell, after: Cell) -> Bool {
   }
 }
 
-spec fn contradicts(cell: Cell, replayed: Str) -> Bool { cell.is_certain and cell.text != replayed }
+spec fn contradicts(cell: Cell, replayed: [u8]) -> Bool {
+  cell.is_certain and cell.text != replayed
+}

@@ -60,10 +60,42 @@ test "a batter who was seen bats on, though the replay had him out" {
   expect replayed.contradictions() == ["Ben v Asha"]
 }
 
-test "a certain score or ball is kept, and doesn't steer the replay" {
+test "a certain score, or a ball that moves no over's end, is kept and doesn't steer the replay" {
   replayed = replay_lines(["0.1 Asha wd 2/0!", "0.2! Asha 4 6/0", "0.3 Asha . 6/0"])
   expect replayed.lines() == ["0.1 Asha wd 2/0!", "0.2! Asha 4 5/0", "0.2 Asha . 5/0"]
   expect replayed.contradictions() == ["2/0 v 1/0", "0.2 v 0.1"]
+}
+
+// Replays some dots and then lines such as "0.7! ? wd / ? ? 1", and returns those without scores.
+fn after_dots(dots: Size, short_lines: Str) -> Text {
+  typed = "? ? . ?\n".repeat(dots) + short_lines.replace(" / ", " ?\n") + " ?"
+  replay_lines([typed]).lines()[dots..].map(line => copy line.cut_last(' ').0).join(" / ")
+}
+
+test "the next over's first number ends an over, once that has had a legal ball" {
+  expect after_dots(1, "1.1! ? . / 2.1! ? 5p / ? ? .") == "1.1! Ben . / 2.1! Asha 5p / 2.1 Asha ."
+  expect after_dots(0, "? ? wd / 1.1! ? . / ? ? .") == "0.1 Asha wd / 1.1! Asha . / 0.2 Asha ."
+  expect after_dots(6, "2.1! ? . / ? ? .") == "2.1! Ben . / 1.2 Ben ."
+  expect after_dots(5, "1.1! ? wd / 1.1! ? .") == "1.1! Ben wd / 1.1! Ben ."
+  expect after_dots(6, "0.7! ? wd / 1.1! ? .") == "0.7! Asha wd / 1.1! Ben ."
+}
+
+test "one past an over's final ball gives it one more, if there's been no legal ball since" {
+  expect after_dots(6, "0.7! ? . / 0.8! ? . / ? ? .") == "0.7! Asha . / 0.8! Asha . / 1.1 Ben ."
+  expect after_dots(6, "? ? wd / 0.7! ? . / ? ? .") == "1.1 Ben wd / 0.7! Asha . / 1.1 Ben ."
+  expect after_dots(3, "1.1! ? wd / 0.4! ? . / ? ? .") == "1.1! Ben wd / 0.4! Asha . / 1.1 Ben ."
+  expect after_dots(6, "0.8! ? . / ? ? .") == "0.8! Ben . / 1.2 Ben ."
+  expect after_dots(7, "0.7! ? . / ? ? .") == "0.7! Ben . / 1.3 Ben ."
+}
+
+test "a number that isn't certain moves nothing" {
+  expect after_dots(5, "1.1 ? . / 0.7 ? .") == "0.6 Asha . / 1.1 Ben ."
+}
+
+test "the end of the over is settled before a batter who was seen trades places" {
+  expect replay_lines(["? ? . ?", "1.1! Ben! . ?"]).contradictions() == ["1.1 v 0.2"]
+  expect replay_lines(["? ? . ?", "1.1! Asha! . ?"]).contradictions() == ["1.1 v 0.2", "Asha v Ben"]
+  expect replay_lines(["? ? . ?", "1.1! ? W ?", "out: Ben!"]).contradictions() == ["1.1 v 0.2"]
 }
 
 test "what's certain on a line between balls is kept, and the batter who was seen retires" {

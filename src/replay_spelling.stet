@@ -42,8 +42,8 @@ proof fn figures_are_numerals(order: BattingOrder, lines: [Line], at: Int) {
 
   above = lines[..at]
   prove 0 <= above.sum(runs_scored) <= lines[..=at].sum(runs_scored) <= lines.sum(runs_scored)
-  balls = above.count(laws.is_legal_ball)
-  books.counts_are_numerals(balls / 6, '.', balls % 6 + 1)
+  (over, ball) = laws.over_after(above).next()
+  books.counts_are_numerals(over, '.', ball)
   prove 0 <= above.sum(laws.extras_on) <= above.sum(runs_scored)
   if lines[at].entry is :tally(Tally { subject: :batter(name), .. }) {
     prove 0 <= laws.runs_of(above, name) <= above.sum(runs_scored)

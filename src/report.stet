@@ -1,6 +1,5 @@
 // What the scorer is told about a replay.
 import ./card { Batting, Card }
-import ./innings { balls_per_over }
 import ./laws
 import ./replay { Difference, Replay }
 import ./revision { Changed, MovedWicket, Revision }
@@ -78,12 +77,11 @@ fn describe_totals(replayed: Replay) -> Text {
 }
 
 pub fn describe_card(scorecard: Card) -> Text {
-  Card { batters, extras, total, legal_balls, wickets } = scorecard
+  Card { batters, extras, total, over, wickets } = scorecard
   var text = batters.map(describe_batting).join("")
   text.add("Extras: {extras.total()} (b {extras.byes}, lb {extras.leg_byes}, wd {extras.wides}, ")
   text.add("nb {extras.no_balls}, p {extras.penalties})\n")
-  overs = "{legal_balls / balls_per_over}.{legal_balls % balls_per_over}"
-  text.add("Total: {total}/{wickets.size} in {overs} overs\n")
+  text.add("Total: {total}/{wickets.size} in {over.tally()} overs\n")
   for index, wicket in wickets {
     text.add("Wicket {index + 1}: {wicket.batter}, at {wicket.total} on {wicket.ball}\n")
   }

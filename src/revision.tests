@@ -78,6 +78,9 @@ fn Figure.typed(self) -> Text {
 // The model numbers a score as ten times its runs, plus its wickets.
 fn spell_score(number: Int) -> Text { "{number / 10}/{number % 10}" }
 
+// It numbers a ball as a hundred times its over, plus the legal balls before it in that over.
+fn spell_ball(number: Int) -> Text { "{number / 100}.{number % 100 + 1}" }
+
 // A delivery, with the batters at its ends after its trades. `seen` has the players who are named
 // as certain on it or on its out line, each with that line's number.
 data Logged {
@@ -96,6 +99,7 @@ data Modeled {
   figures: List<List<Figure>>,
   dismissed: Map<Int, Text>,
   totals: Text,
+  overs: Text,
   log: List<Logged>,
 }
 
@@ -119,7 +123,10 @@ fn trade(edit lineup: List<Int>, player: Int, end: Int) {
 fn model(edit rows: List<Row>, gone: [Int] = []) -> Modeled? {
   // The batters at the two ends, then those to come, in order.
   var lineup: List<Int> = [0, 1, 2, 3, 4, 5]
-  var runs = [0; 6], extras = 0, wickets = 0, balls = 0
+  var runs = [0; 6], extras = 0, wickets = 0
+
+  // The legal balls in each over that has ended, in the one that hasn't, and still to come in it.
+  var overs = List<Int>(), balls = 0, to_bowl = 6
   var text = "batters: {team.join(", ")}\n", figures = List<List<Figure>>()
   var dismissed = Map<Int, Text>(), log = List<Logged>(), line_numbers = List<Int>()
   var due_out: Int? = none  // Whom the laws dismissed on the last ball, until an out line is read.
@@ -139,8 +146,18 @@ fn model(edit rows: List<Row>, gone: [Int] = []) -> Modeled? {
       :bowled(delivery) => {
         if wickets == 5 { return none }
         ball = delivery.ball
-        end = (balls / 6) % 2
-        number = Figure("ball", balls, edit delivery.number, n => "{n / 6}.{n % 6 + 1}")
+        number = Figure("ball", overs.size * 100 + balls, edit delivery.number, spell_ball)
+        if number.seen == "{overs.size + 1}.1" and balls > 0 {
+          overs.push(balls)
+          (balls, to_bowl) = (0, 6)
+        } else if overs.last() is some(last)
+            and number.seen == "{overs.size - 1}.{last + 1}"
+            and balls == 0 {
+          (balls, to_bowl) = (last, 1)
+          _ = overs.pop()
+        }
+
+        end = overs.size % 2
         var name = Figure("batter", lineup[end], edit delivery.batter, n => team[n % 6])
         if delivery.batter is :seen(n) { trade(edit lineup, Int(n) % 6, end) }
 
@@ -157,7 +174,7 @@ fn model(edit rows: List<Row>, gone: [Int] = []) -> Modeled? {
         log.push(Logged {
           line,
           ball,
-          number: number.scored,
+          number: spell_ball(overs.size * 100 + balls),
           ends: [lineup[end], lineup[1 - end]],
           seen: if delivery.batter is :seen(n) { [(Int(n) % 6, line)] } else { [] },
         })
@@ -170,7 +187,11 @@ fn model(edit rows: List<Row>, gone: [Int] = []) -> Modeled? {
         }
 
         for _ in 0..ball.ran { lineup.swap(0, 1) }
-        if ball.counts { balls += 1 }
+        if ball.counts { (balls, to_bowl) = (balls + 1, to_bowl - 1) }
+        if to_bowl == 0 {
+          overs.push(balls)
+          (balls, to_bowl) = (0, 6)
+        }
 
         total = (runs.sum() + extras) * 10 + wickets
         score = Figure("score", total, edit delivery.score, spell_score)
@@ -205,7 +226,8 @@ fn model(edit rows: List<Row>, gone: [Int] = []) -> Modeled? {
   var totals = ""
   for player, name in team { totals.add("{name} {runs[player]} + ") }
   totals.add("extras {extras} = {runs.sum() + extras}/{wickets}\n")
-  Modeled { text, line_numbers, figures, dismissed, totals, log }
+  bowled = if balls < 6 { "{overs.size}.{balls}" } else { "{overs.size + 1}.0" }
+  Modeled { text, line_numbers, figures, dismissed, totals, overs: bowled, log }
 }
 
 // The report's lists of what was rewritten and of what's contradicted, with their headings.
@@ -262,7 +284,7 @@ fn model_batting(log: [Logged], player: Int) -> Text {
 }
 
 // The card, or the line at which it's refused and why.
-fn model_card(log: [Logged]) -> Text {
+fn model_card(log: [Logged], overs: Str) -> Text {
   var total = 0, falls = List<Text>()
   for at, delivery in log {
     for (player, line) in delivery.seen {
@@ -285,11 +307,10 @@ fn model_card(log: [Logged]) -> Text {
   wides = balls.filter(ball => ball.typed.contains("wd")).sum(ball => ball.extras)
   no_balls = balls.count(ball => ball.typed.contains("nb"))
   penalties = 5 * balls.count(ball => ball is :helmet | :penalty | :penalty_off)
-  legal = balls.count(ball => ball.counts)
   text
     + "Extras: {balls.sum(ball => ball.extras)} "
     + "(b {byes}, lb {leg_byes}, wd {wides}, nb {no_balls}, p {penalties})\n"
-    + "Total: {total}/{falls.size} in {legal / 6}.{legal % 6} overs\n"
+    + "Total: {total}/{falls.size} in {overs} overs\n"
     + falls.join("")
 }
 
@@ -348,7 +369,7 @@ fn check_change(before: Modeled, change: Change, heading: Str, expected: Modeled
     "{problem.line_number else 0}: {problem.message}"
   }
 
-  expect scorecard == model_card(after.log)
+  expect scorecard == model_card(after.log, after.overs)
 }
 
 test "a corrected book is the one that the model would have scored" (
@@ -411,6 +432,22 @@ test "so is an innings with out lines" (seed: u64) {
     check_correction(rows, index, Ball.all[rng.below(Ball.all.size)])
     check_removal(rows, index)
   }
+}
+
+// The numbers are close to the true ones, so that many of them move the end of an over.
+test "so is an innings with certain numbers" (seed: u64) {
+  var rng = random.new(seed), rows = List<Row>()
+  while rows.size < 24 {
+    over = rows.size / 8 + rng.below(2)
+    near = u16(over * 100 + if rng.below(3) == 0 { 0 } else { rng.below(8) })
+    number: Mark = if rng.below(3) > 0 { :seen(near) } else { :unmarked }
+    batter: Mark = if rng.below(6) == 0 { :seen(u16(rng.below(6))) } else { :unmarked }
+    ball = Ball.all[rng.below(Ball.all.size)]
+    rows.push(Row { event: :bowled(Bowled { ball, number, batter }) })
+  }
+
+  check_correction(rows, rng.below(rows.size), Ball.all[rng.below(Ball.all.size)])
+  check_removal(rows, rng.below(rows.size))
 }
 
 // Players 0 and 1 are batting by then, 2 is out and 3 is waiting.

@@ -494,6 +494,25 @@ test "a ball that was typed twice is removed" with scenarios {
   })
 }
 
+const skier = "batters: Asha, Ben, Cal\n0.1 Asha W 0/1\n0.1  Asha W 0/1 # a skier\r\n# drinks\n"
+  + "out: Asha, c Patel b Jones # diving\n"
+
+const skier_removed = """
+  Removed line 3: W, with its out line
+    0.1  Asha W 0/1 # a skier
+    out: Asha, c Patel b Jones # diving
+
+  """
+
+test "a removal quotes the lines that it deletes, in a dry run too" with scenarios {
+  report = skier_removed + "Asha 0 + Ben 0 + Cal 0 + extras 0 = 0/1\n"
+  with_book(skier, () => {
+    expect run_command("remove book line:3 --dry-run")
+      == CommandResult { stdout: report + "Dry run: the file wasn't changed.\n" }
+    expect run_command("remove book line:3") == CommandResult { stdout: report }
+  })
+}
+
 test "a removal moves the end of the over, and so a wicket" with scenarios {
   typed = """
     batters: Asha, Ben, Cal, Dev

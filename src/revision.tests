@@ -343,7 +343,9 @@ fn check_removal(given: [Row], index: Int) {
   }
 
   ending = if gone.size > 1 { ", with its out line" } else { "" }
+  typed = before.text.lines()
   heading = "Removed line {index + 2}: {delivery.ball.typed}{ending}\n"
+    + gone.map(at => "  {typed[at + 1]}\n").join("")
   is_certain = gone.any(at => before.figures[at].any(figure => figure.seen is not none))
   after = if is_certain { none } else { model(edit rows, gone) }
   check_change(before, :remove(:line(index + 2)), heading, after)
@@ -482,4 +484,20 @@ test "so is each kind of total, as the only thing that's marked" {
   rows = [Row { event: :bowled(Bowled { ball: :two }) }, Row { event: counted }]
   check_correction(rows, 0, :bye)
   check_removal(rows, 0)
+}
+
+test "whatever a deleted line says, it's quoted as it was typed" (how: Text, remark: Text) {
+  indent = each("", " \t", "\u{feff}")
+  delivery = "{indent}?\t?  w ? " + each("", "\r", "#{remark.replace("\n", "")} ")
+  out_line = "{indent}OUT: ?,{how.replace("\n", "")} " + each("", "\r")
+  above = "batters: A, B\n"
+  original = books.parse("{above}{delivery}\r\n{out_line}{each("", "\r\n")}") catch problem {
+    expect problem.message.starts_with("has a line break")
+    return
+  }
+
+  revised = Revision(original, :remove(:line(2)))
+  expect revised.replayed.book.typed() == above
+  expect report.describe(revised)
+    == "Removed line 2: w, with its out line\n  {delivery}\n  {out_line}\nA 0 + B 0 + extras 0 = 0/0\n"
 }

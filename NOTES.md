@@ -1,9 +1,6 @@
 # Notes
 
 ## Open questions
-- Should `remove` delete a line that has a `!` on it? It was asked to work on any delivery, but that
-  would erase something that's marked as certain, against rule 2. So for now it's refused if the
-  delivery or its out line has a certain name, number or result, until the `!` is taken off.
 - Should `0.7!` reach back to an unmarked wide or no-ball just above it? For now a number has its
   say from its own line on, as a batter who was seen does. So that wide is still 1.1, to the other
   batter, unless it's marked `0.7!` too.
@@ -22,7 +19,8 @@
 8. A card adds up. The batters' runs and the kinds of extras make the total, and each wicket is
    against one batter, who is never out twice and never bats afterwards.
 9. A batter whom I saw dismissed is the one who's out.
-10. A removal takes out exactly one delivery, the one that I named.
+10. A removal takes out exactly one delivery, the one that I named, and I'm shown every line that it
+    deletes.
 11. I'm told of every wicket that a removal moves to another batter, and of no other.
 
 ## Other rules

@@ -71,6 +71,7 @@ between balls too. Every other line stays. For the book above, before its correc
 
     $ scorebook remove match.txt line:6
     Removed line 6: wd
+      0.3  Asha   wd  7/0
     Rewritten:
       line 6: score 8/0 -> 7/0
       line 7: score 8/1 -> 7/1
@@ -81,7 +82,8 @@ between balls too. Every other line stays. For the book above, before its correc
 BALL, `--dry-run`, the exit codes and the report are as for `correct`.
 
 - The first line has the delivery's old line number, and ends `, with its out line` if it had one.
-  The rest numbers the lines as the saved file has them, in a dry run too.
+  Then each deleted line is quoted exactly as you typed it, so that you can put it back. The rest
+  numbers the lines as the saved file has them, in a dry run too.
 - `Wickets moved` compares each delivery that's left with itself before the removal.
 - The book is judged after the removal, so that can mend one that's refused. A refusal leaves the
   file as it was, and numbers the lines as they still stand.
@@ -204,6 +206,8 @@ These are proved of the whole book, for every correction, removal and replay tha
 - **A removal takes out exactly one delivery,** the one that you named, with any out line that
   belongs to it and the comments on those lines. It never takes anything that's certain. All other
   lines stay, in order.
+- **You're shown every line that a removal deletes,** in order and whole, apart from its ending, if
+  the report can be printed.
 - **Every derived name and figure is right,** on deliveries, out lines and `=` lines. A score is the
   sum of the results so far, with their count of wickets. A ball's number counts just the legal
   balls, in overs whose ends your certain numbers move in just the two ways above. A batter's figure
@@ -247,9 +251,9 @@ These are proved of the command:
   - the file can't be saved
   - there's no card, for the reason above
 
-**What's printed is only tested.** The proofs cover the moved wickets, disagreements and figures
-that the program works out. They don't show that each one reaches the report or the card, with the
-right names and numbers.
+**The rest of what's printed is only tested.** The proofs cover the moved wickets, disagreements and
+figures that the program works out. They don't show that each one reaches the report or the card,
+with the right names and numbers.
 
 The proofs rely on Stet's libraries, and say nothing of a run that panics or runs out of memory. A
 sum that overflowed would stop the run before it saved, and that's checked at run time. To judge the

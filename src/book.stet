@@ -120,7 +120,7 @@ pub fn Book.typed(self) -> Text {
   @lines.map(line => line.typed()).join("")
 }
 
-fn Line.typed(self) -> Text {
+pub fn Line.typed(self) -> Text {
   claim result == line_text(self)
 
   body = match @entry {

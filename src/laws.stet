@@ -126,6 +126,16 @@ pub spec fn staying(lines: [Line], index: Int, count: Int) -> [Int] {
   if belongs_to(lines, count - 1, index) { above } else { above + [count - 1] }
 }
 
+// Those of the first `count` lines that belong to the delivery at `index`.
+pub spec fn going(lines: [Line], index: Int, count: Int) -> [Line] {
+  decreases count
+  claim result.size + staying(lines, index, count).size == max(count, 0)
+
+  if count <= 0 { return [] }
+  above = going(lines, index, count - 1)
+  if belongs_to(lines, count - 1, index) { above + [lines[count - 1]] } else { above }
+}
+
 // The lines that are left when the delivery at `index` is removed.
 pub spec fn without(lines: [Line], index: Int) -> [Line] {
   staying(lines, index, lines.size).map(at => lines[at])

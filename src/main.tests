@@ -472,6 +472,7 @@ test "a ball that was typed twice is removed" with scenarios {
   totals = "Asha 1 + Ben 4 + Cal 0 + extras 0 = 5/0\n"
   report = """
     Removed line 3: 1
+      0.2 Ben 1 2/0
     Rewritten:
       line 3: ball 0.3 -> 0.2, batter Asha -> Ben, score 6/0 -> 5/0
       line 5: Asha's runs 5 -> 1
@@ -529,6 +530,7 @@ test "a removal moves the end of the over, and so a wicket" with scenarios {
     """
   report = """
     Removed line 4: .
+      0.3 Asha . 0/0
     Rewritten:
       line 4: ball 0.4 -> 0.3
       line 5: ball 0.5 -> 0.4
@@ -559,6 +561,8 @@ test "a removed wicket takes its out line, and isn't listed as moved" with scena
     """
   report = """
     Removed line 2: W, with its out line
+      0.1 Asha W 0/1
+      out: Asha
     Rewritten:
       line 2: total 0/1 -> 0/0
       line 3: ball 0.2 -> 0.1, batter Cal -> Asha, score 4/1 -> 4/0
@@ -577,6 +581,7 @@ test "a wide is removed by its line, and a dry run has the new line numbers" wit
   typed = "batters: Asha, Ben, Cal\n0.1 Asha 2 2/0\n0.2 Asha wd 3/0\n0.2 Asha W 3/1\n= total 3/1!\n"
   report = """
     Removed line 3: wd
+      0.2 Asha wd 3/0
     Rewritten:
       line 3: score 3/1 -> 2/1
     Contradictions:
@@ -602,7 +607,7 @@ test "a removal can mend a book that's refused, and then lists no move" with sce
   with_book(typed, () => {
     expect run_command("replay book").exit_code == 2
     expect run_command("remove book line:{number}")
-      == CommandResult { stdout: "Removed line {number}: W\n" + totals }
+      == CommandResult { stdout: "Removed line {number}: W\n  0.1 Asha W 0/1\n" + totals }
   })
 }
 

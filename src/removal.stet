@@ -4,9 +4,9 @@ import ./cell { Cell }
 import ./laws
 import ./places { Place }
 
-// What a removal did. `index` is where the delivery was, and `result` is as it was typed. `kept`
-// has the old index of each line that's left.
-pub data Removed { index: Size, result: Text, had_out_line: Bool, kept: List<Size> }
+// What a removal did. `index` is where the delivery was, and `result` is as it was typed. `deleted`
+// has its line and then any out lines, and `kept` has the old index of each line that's left.
+pub data Removed { index: Size, result: Text, deleted: List<Line>, kept: List<Size> }
 
 pub fn remove(edit scorebook: Book, place: Place) -> Removed {
   spec before = old scorebook.lines
@@ -25,32 +25,29 @@ pub fn remove(edit scorebook: Book, place: Place) -> Removed {
   :delivery(delivery) = lines[index].entry else panic("find returns a delivery")
 
   // A second out line goes too. If it stayed, it would pass to the delivery above.
-  var kept = List<Size>(), is_in_delivery = false
+  var kept = List<Size>(), deleted = List<Line>(), is_in_delivery = false
   for at, line in lines {
     invariant kept == laws.staying(lines, index, at)
+    invariant deleted == laws.going(lines, index, at)
     invariant is_in_delivery
       == (index < at and every later in index + 1..at { not laws.is_delivery(lines[later]) })
     invariant every above in 0..at {
       not (laws.belongs_to(lines, above, index) and laws.has_certain(lines[above]))
     }
 
-    invariant (kept.size < at - 1)
-      == any above in index + 1..at { laws.belongs_to(lines, above, index) }
-    invariant if at <= index { kept.size == at } else { kept.size < at }
-
     if line.entry is :delivery(_) { is_in_delivery = at == index }
     if is_in_delivery and line.entry is :delivery(_) | :dismissal(_) {
       check_nothing_is_certain(line, at + 1)
+      deleted.push(line)
     } else {
       kept.push(at)
     }
   }
 
-  had_out_line = kept.size < lines.size - 1
   result = delivery.result.text
   scorebook.lines = kept.map(at => lines[at])
   proof book.stays_well_formed_without(old scorebook, scorebook, kept)
-  Removed { index, result, had_out_line, kept }
+  Removed { index, result, deleted, kept }
 }
 
 // What the scorer marked as certain is never overwritten, so it isn't deleted either.
@@ -88,6 +85,6 @@ pub spec fn Removed.describes(self, lines: [Line], place: Place) -> Bool {
   applies_to(place, lines, @index)
     and lines[@index].entry is :delivery(delivery)
     and @result == delivery.result.text
-    and @had_out_line == (any at in @index + 1..lines.size { laws.belongs_to(lines, at, @index) })
+    and @deleted == laws.going(lines, @index, lines.size)
     and @kept == laws.staying(lines, @index, lines.size)
 }

@@ -1,6 +1,8 @@
 // What the scorer is told about a replay.
+import ./book { Line }
 import ./card { Batting, Card }
 import ./laws
+import ./layout { line_text }
 import ./replay { Difference, Replay }
 import ./revision { Changed, MovedWicket, Revision }
 
@@ -12,6 +14,8 @@ pub fn has_contradictions(replayed: Replay) -> Bool {
 
 // The contradictions come after the rewrites, so that a long list of those can't hide them.
 pub fn describe(revised: Revision) -> Text {
+  claim if revised.changed is some(changed) { result.starts_with(describe_change(changed)) }
+
   (revised.changed.map(describe_change) else "")
     + describe_rewrites(revised.replayed)
     + describe_moves(revised.moved)
@@ -19,15 +23,30 @@ pub fn describe(revised: Revision) -> Text {
     + describe_totals(revised.replayed)
 }
 
-fn describe_change(changed: Changed) -> Text {
+pub fn describe_change(changed: Changed) -> Text {
+  claim if changed is :removed(removed) { result.ends_with(removed.deleted.map(quote).join("")) }
+
   match changed {
     :corrected(corrected) =>
       "Corrected line {corrected.index + 1}: {corrected.before} -> {corrected.after}\n"
     :removed(removed) => {
-      ending = if removed.had_out_line { ", with its out line" } else { "" }
+      ending = if removed.deleted.size > 1 { ", with its out line" } else { "" }
       "Removed line {removed.index + 1}: {removed.result}{ending}\n"
+        + removed.deleted.map(quote).join("")
     }
   }
+}
+
+fn quote(line: Line) -> Text {
+  // Nothing of the line is left out but its ending.
+  claim result.starts_with("  ") and result.ends_with("\n") and {
+    shown = result.bytes[2..result.size - 1]
+    line_text(line) == shown or line_text(line) == shown + "\n" or line_text(line) == shown + "\r\n"
+  }
+
+  typed = line.typed()
+  shown = typed.strip_suffix("\r\n") else typed.trim_suffix("\n")
+  "  {shown}\n"
 }
 
 fn describe_rewrites(replayed: Replay) -> Text {

@@ -84,6 +84,7 @@ BALL, `--dry-run`, the exit codes and the report are as for `correct`.
 - The first line has the delivery's old line number, and ends `, with its out line` if it had one.
   Then each deleted line is quoted exactly as you typed it, so that you can put it back. The rest
   numbers the lines as the saved file has them, in a dry run too.
+- If the report can't be printed, the first line and the quotes go to standard error.
 - `Wickets moved` compares each delivery that's left with itself before the removal.
 - The book is judged after the removal, so that can mend one that's refused. A refusal leaves the
   file as it was, and numbers the lines as they still stand.

@@ -113,7 +113,14 @@ fn run(file: cli.File, change: Change?, is_dry_run: Bool) -> u8 {
   }
 
   ending = if is_dry_run { "Dry run: the file wasn't changed.\n" } else { "" }
-  print_report(report.describe(revised) + ending, revised.replayed)
+  exit_code = print_report(report.describe(revised) + ending, revised.replayed)
+
+  // The report may have had the only copy of the lines that were deleted.
+  if exit_code == exit_report_lost and revised.changed is some(changed) and changed is :removed(_) {
+    io.print_error(report.describe_change(changed).trim_suffix("\n"))
+  }
+
+  exit_code
 }
 
 fn print_card(file: cli.File) -> u8 {

@@ -839,3 +839,12 @@ test "so has a card that nobody reads" with scenarios {
     expect read_file("book") == sketch
   })
 }
+
+test "if a removal's report is lost, the deleted lines go to standard error" with scenarios {
+  with_book(skier, () => {
+    process = start_command("remove book line:3")
+    process.close_output()
+    expect process.wait_for_exit(1m) == 3
+    expect process.stderr().ends_with(skier_removed)
+  })
+}

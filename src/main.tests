@@ -167,6 +167,37 @@ test "a penalty between balls doesn't end the over early" with scenarios {
   })
 }
 
+test "a wicket between balls doesn't end the over early" with scenarios {
+  typed = """
+    batters: Asha, Ben, Cal
+    0.1 Asha 4 4/0
+    0.2 Asha Wn+dead 4/1
+    out: Ben, run out backing up
+    0.2 Asha . 4/1
+    0.3 Asha . 4/1
+    0.4 Asha . 4/1
+    0.5 Asha . 4/1
+    0.6 Asha 6 10/1
+
+    """
+  scorecard = """
+    Asha: 10 off 6 (1x4, 1x6), not out
+    Ben: 0 off 0 (0x4, 0x6), run out backing up
+    Cal: 0 off 0 (0x4, 0x6), not out
+    Extras: 0 (b 0, lb 0, wd 0, nb 0, p 0)
+    Total: 10/1 in 1.0 overs
+    Wicket 1: Ben, at 4 on 0.2
+
+    """
+  with_book(typed, () => {
+    expect run_command("card book") == CommandResult { stdout: scorecard }
+
+    write_file("book", "batters: Asha, Ben, Cal\n0.1 Asha 4 4/0\n0.2 Asha 1+W+dead 5/1\n")
+    expect run_command("replay book")
+      == refused(`book:3: "1+W+dead" isn't a result, such as 4, wd, nb+2, 1lb or W`)
+  })
+}
+
 test "a retirement between overs has the next over's number and striker" with scenarios {
   typed = """
     batters: Asha, Ben, Cal

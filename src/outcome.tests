@@ -32,6 +32,8 @@ test "any other part makes it a ball" {
   expect parse("nb+R")?.call == :no_ball
 }
 
+test "dead takes no count" { expect parse(each("W+0dead", "W+2dead")) is none }
+
 test "what isn't a result is refused" {
   expect parse(each("", "+", "1+", "-1", "1.5", "two", "p", "2W", "2x", "1.", "0wd", "é")) is none
 }
@@ -84,11 +86,13 @@ table Part        | typed: Str | takes: Str | meaning: Outcome {
   partner_out     | "wn"       | "D"        | Outcome { departure: :non_striker_out }
   retires         | "r"        | "D"        | Outcome { departure: :striker_retires }
   partner_retires | "Rn"       | "D"        | Outcome { departure: :non_striker_retires }
+  dead            | "Dead"     | "CRX"      | Outcome { call: :between_balls }
 }
 
 fn combined(parts: [Part]) -> Outcome? {
   taken = parts.map(part => part.takes).join("")
   if taken.chars.any(kind => taken.count("{kind}") > 1) { return none }
+  if parts.has(:dead) and not parts.any(part => part is :out | :partner_out) { return none }
   meanings = parts.map(part => part.meaning)
   is_between_balls = parts.all(part => part is :penalty | :retires | :partner_retires)
   call = meanings.first_where(each => each.call != :legal)?.call else :legal
@@ -116,4 +120,5 @@ test "any two or three parts each keep their meaning, unless they clash" {
   }
 
   check_parts([:penalty, :partner_out, :three, :crossing, :no_ball])
+  for fourth in Part.all { check_parts([:dead, :penalty, :out, fourth]) }
 }

@@ -11,30 +11,32 @@ const team = ["A", "B", "C", "D", "E", "F"]
 // other.
 table Ball | typed: Str | bat: Int | extras: Int | ran: Int | counts: Bool | leaves: Int?
     | is_out: Bool {
-  dot          | "."      | 0 | 0 | 0 | true  | none | false
-  single       | "1"      | 1 | 0 | 1 | true  | none | false
-  two          | "2"      | 2 | 0 | 2 | true  | none | false
-  three        | "3"      | 3 | 0 | 3 | true  | none | false
-  four         | "4"      | 4 | 0 | 0 | true  | none | false
-  six          | "6"      | 6 | 0 | 0 | true  | none | false
-  one_short    | "1+x"    | 1 | 0 | 2 | true  | none | false
-  bye          | "b"      | 0 | 1 | 1 | true  | none | false
-  leg_byes     | "2lb"    | 0 | 2 | 2 | true  | none | false
-  helmet       | ".+5p"   | 0 | 5 | 0 | true  | none | false
-  wide         | "wd"     | 0 | 1 | 0 | false | none | false
-  two_wides    | "2wd"    | 0 | 2 | 1 | false | none | false
-  no_ball      | "nb"     | 0 | 1 | 0 | false | none | false
-  no_ball_run  | "nb+1"   | 1 | 1 | 1 | false | none | false
-  no_ball_bye  | "nb+b"   | 0 | 2 | 1 | false | none | false
-  bowled       | "W"      | 0 | 0 | 0 | true  | 0    | true
-  stumped_wide | "wd+W"   | 0 | 1 | 0 | false | 0    | true
-  run_out      | "1+Wn+x" | 1 | 0 | 2 | true  | 1    | true
-  retires      | "1+R"    | 1 | 0 | 1 | true  | 0    | false
-  hit_and_hurt | ".+R"    | 0 | 0 | 0 | true  | 0    | false
-  penalty      | "5p"     | 0 | 5 | 0 | false | none | false
-  goes_off     | "R"      | 0 | 0 | 0 | false | 0    | false
-  partner_off  | "Rn"     | 0 | 0 | 0 | false | 1    | false
-  penalty_off  | "rn+5P"  | 0 | 5 | 0 | false | 1    | false
+  dot          | "."          | 0 | 0 | 0 | true  | none | false
+  single       | "1"          | 1 | 0 | 1 | true  | none | false
+  two          | "2"          | 2 | 0 | 2 | true  | none | false
+  three        | "3"          | 3 | 0 | 3 | true  | none | false
+  four         | "4"          | 4 | 0 | 0 | true  | none | false
+  six          | "6"          | 6 | 0 | 0 | true  | none | false
+  one_short    | "1+x"        | 1 | 0 | 2 | true  | none | false
+  bye          | "b"          | 0 | 1 | 1 | true  | none | false
+  leg_byes     | "2lb"        | 0 | 2 | 2 | true  | none | false
+  helmet       | ".+5p"       | 0 | 5 | 0 | true  | none | false
+  wide         | "wd"         | 0 | 1 | 0 | false | none | false
+  two_wides    | "2wd"        | 0 | 2 | 1 | false | none | false
+  no_ball      | "nb"         | 0 | 1 | 0 | false | none | false
+  no_ball_run  | "nb+1"       | 1 | 1 | 1 | false | none | false
+  no_ball_bye  | "nb+b"       | 0 | 2 | 1 | false | none | false
+  bowled       | "W"          | 0 | 0 | 0 | true  | 0    | true
+  stumped_wide | "wd+W"       | 0 | 1 | 0 | false | 0    | true
+  run_out      | "1+Wn+x"     | 1 | 0 | 2 | true  | 1    | true
+  retires      | "1+R"        | 1 | 0 | 1 | true  | 0    | false
+  hit_and_hurt | ".+R"        | 0 | 0 | 0 | true  | 0    | false
+  penalty      | "5p"         | 0 | 5 | 0 | false | none | false
+  goes_off     | "R"          | 0 | 0 | 0 | false | 0    | false
+  partner_off  | "Rn"         | 0 | 0 | 0 | false | 1    | false
+  penalty_off  | "rn+5P"      | 0 | 5 | 0 | false | 1    | false
+  timed_out    | "W+dead"     | 0 | 0 | 0 | false | 0    | true
+  backing_up   | "DEAD+wn+5p" | 0 | 5 | 0 | false | 1    | true
 }
 
 type Player = Int where 0 <= it < 6
@@ -306,7 +308,7 @@ fn model_card(log: [Logged], overs: Str) -> Text {
   leg_byes = 2 * balls.count(ball => ball is :leg_byes)
   wides = balls.filter(ball => ball.typed.contains("wd")).sum(ball => ball.extras)
   no_balls = balls.count(ball => ball.typed.contains("nb"))
-  penalties = 5 * balls.count(ball => ball is :helmet | :penalty | :penalty_off)
+  penalties = 5 * balls.count(ball => ball is :helmet | :penalty | :penalty_off | :backing_up)
   text
     + "Extras: {balls.sum(ball => ball.extras)} "
     + "(b {byes}, lb {leg_byes}, wd {wides}, nb {no_balls}, p {penalties})\n"
@@ -438,13 +440,14 @@ test "so is an innings with out lines" (seed: u64) {
 
 // The numbers are close to the true ones, so that many of them move the end of an over.
 test "so is an innings with certain numbers" (seed: u64) {
-  var rng = random.new(seed), rows = List<Row>()
-  while rows.size < 24 {
+  var rng = random.new(seed), rows = List<Row>(), wickets = 0
+  while rows.size < 24 and wickets < 5 {
     over = rows.size / 8 + rng.below(2)
     near = u16(over * 100 + if rng.below(3) == 0 { 0 } else { rng.below(8) })
     number: Mark = if rng.below(3) > 0 { :seen(near) } else { :unmarked }
     batter: Mark = if rng.below(6) == 0 { :seen(u16(rng.below(6))) } else { :unmarked }
     ball = Ball.all[rng.below(Ball.all.size)]
+    if ball.is_out { wickets += 1 }
     rows.push(Row { event: :bowled(Bowled { ball, number, batter }) })
   }
 

@@ -48,6 +48,11 @@ fn Match.dismiss(edit self, end: Int, result: Str) {
 
 // Plays up to and including the next legal ball.
 fn Match.bowl(edit self) {
+  if @to_come.size > 0 and @rng.below(15) == 0 {
+    end = @rng.below(2)
+    @dismiss(end, if end == @over % 2 { "W+dead" } else { "Wn+dead" })
+  }
+
   while @rng.below(5) == 0 { @hit(is_no_ball: true) }
   if @to_come.size > 0 and @rng.below(10) == 0 {
     @dismiss(@over % 2, "W")

@@ -114,12 +114,13 @@ A file is UTF-8 text whose lines end with LF or CR LF, and it holds one innings.
 | `5p` | penalty runs |
 | `W`, `Wn` | the batter who faced the ball is out, or the non-striker is |
 | `R`, `Rn` | the same, but retired and not out |
+| `dead` | with `W` or `Wn`: the wicket fell between balls |
 | `x` | the batters changed ends once more than the runs show, as in a short run or a run-out |
 
 Join parts with `+`, as in `nb+4`, `nb+2b` or `wd+W`. A striker who's run out at the far end while
 going for a first run is `W+x`.
 
-### Penalties and retirements
+### Between balls
 
 A result with no part but a penalty, a retirement or both, such as `5p`, `R`, `Rn` or `5p+R`,
 happened between balls. It doesn't count toward the six, and the batters don't change ends. Its line
@@ -136,6 +137,10 @@ as when it hits a helmet, is `.+5p`.
     0.2  Cal   .+5p  14/0  # a ball, which hit the helmet
     0.3  Cal   .+R   14/0  # a ball, after which Cal retired
     0.4  Asha  1     15/0
+
+A wicket between balls is `Wn+dead`, as for a run-out while backing up, or `W+dead`. It may have an
+out line, and a penalty may join it. Any other result with `dead` is refused. Plain `W` and `Wn` are
+balls.
 
 In all else, a line between balls is a delivery, as a wide is. `correct` can turn one into a ball,
 or a ball into one.
@@ -222,8 +227,9 @@ These are proved of the whole book, for every correction, removal and replay tha
   already wrong in your file doesn't count, and none are found if the book was refused before.
 - **An over has six legal balls that were really bowled,** unless a certain number says otherwise.
   That goes by the results as you typed them, and holds again after a miscounted over.
-- **A line between balls isn't one of the six.** It adds nothing to the score but its penalty. Once
-  whatever is certain on it has had its say, whoever doesn't retire stays at the same end.
+- **A line between balls isn't one of the six.** It adds no runs but its penalty, and takes a wicket
+  just if it has `dead`. Once whatever is certain on it or its out line has had its say, whoever
+  doesn't leave stays at the same end.
 - **The replay's total** is the extras plus the runs of the batters in the batting order.
 - **Each disagreement is found.** Those are just the names and figures that weren't the replay's.
   Once the report is printed, the exit code is 1 if any of them was certain, and otherwise 0.

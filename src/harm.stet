@@ -97,8 +97,9 @@ spec fn is_one_of_the_six(line: Line) -> Bool {
   line.entry is :delivery(delivery) and laws.counts_toward_six(delivery.result.text)
 }
 
-// A line between balls adds nothing to the score but its penalty, and whoever doesn't retire on it
-// stays at the same end, even if it comes just before an over's last ball or just after it.
+// A line between balls adds no runs to the score but its penalty, and whoever doesn't leave on it
+// stays at the same end, even if it comes just before an over's last ball or just after it. It
+// takes a wicket just if it's marked `dead`.
 pub proof fn nothing_is_bowled_between_balls(replayed: Replay, typed: [Line], at: Int) {
   require replayed.follows_laws(typed), 0 <= at < typed.size
 
@@ -106,13 +107,16 @@ pub proof fn nothing_is_bowled_between_balls(replayed: Replay, typed: [Line], at
   spec lines = replayed.book.lines
   claim if lines[at].entry is :delivery(this) and laws.is_between_balls(this.result.text) {
     Outcome { penalty, departure, .. } = this.outcome
-    before = laws.positions_for(order, lines[..at], lines[at]).facing(this.batter.text)
+    before = laws.positions_for(order, lines[..at], lines[at])
+      .after_trades(this, seen_out(lines[at + 1..]))
     after = positions_before(order, lines, at + 1)
     laws.runs_scored(lines[at]) == penalty
       and laws.extras_on(lines[at]) == penalty
-      and not laws.takes_wicket(lines[at])
-      and (departure == :striker_retires or after.striker == before.striker)
-      and (departure == :non_striker_retires or after.non_striker == before.non_striker)
+      and laws.takes_wicket(lines[at]) == laws.is_dead(this.result.text)
+      and (laws.takes_wicket(lines[at]) or before.striker == this.batter.text)
+      and (departure is some(:striker_retires | :striker_out) or after.striker == before.striker)
+      and (departure is some(:non_striker_retires | :non_striker_out)
+        or after.non_striker == before.non_striker)
   }
 }
 

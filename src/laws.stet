@@ -214,7 +214,12 @@ pub spec fn counts_toward_six(result: Str) -> Bool {
 }
 
 pub spec fn is_between_balls(result: Str) -> Bool {
-  every part in result.lower_ascii().bytes.parts('+') { is_penalty_or_retirement(part) }
+  is_dead(result)
+    or every part in result.lower_ascii().bytes.parts('+') { is_penalty_or_retirement(part) }
+}
+
+pub spec fn is_dead(result: Str) -> Bool {
+  any part in result.lower_ascii().bytes.parts('+') { part == "dead" }
 }
 
 pub spec fn is_illegal_call(part: [u8]) -> Bool { part == "nb" or part.ends_with("wd") }

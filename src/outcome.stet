@@ -1,5 +1,5 @@
 // What happened on one delivery, and the scorer's notation for it, such as `4`, `2wd` or `nb+1+W`.
-// A penalty or a retirement between balls is scored as a delivery too, though nothing was bowled.
+// Whatever happens between balls is scored as a delivery too, though nothing was bowled.
 import ./laws
 
 // Cricket has no limit on the runs from one ball. This one only keeps an innings' sums in an Int.
@@ -53,7 +53,8 @@ pub fn parse(notation: Str) -> Outcome? {
   claim if result is some(parsed) { (parsed.call == :legal) == laws.counts_toward_six(notation) }
   claim if result is some(parsed) {
     (parsed.call == :between_balls) == laws.is_between_balls(notation)
-      and (parsed.call != :between_balls or parsed.is_only_penalty_or_retirement())
+      and (parsed.call != :between_balls
+        or (parsed.has_no_running() and laws.is_wicket(parsed) == laws.is_dead(notation)))
   }
 
   lowered = notation.lower_ascii()
@@ -61,14 +62,19 @@ pub fn parse(notation: Str) -> Outcome? {
   proof parts_are_notation(lowered)
   for part in lowered.split('+') {
     invariant if every part in _rest.remaining() { is_notation(part) } { is_notation(lowered) }
+    invariant laws.is_dead(notation)
+      == (outcome.call == :between_balls or any part in _rest.remaining() { part == "dead" })
+    invariant outcome.call == :legal or kinds.has(:call)
+    invariant kinds.has(:runs) or (outcome.off_bat == 0 and outcome.byes == 0)
+    invariant kinds.has(:crossing) or not outcome.crossed
     invariant outcome.call != :between_balls
+      or (outcome.has_no_running() and kinds.has(:runs) and kinds.has(:crossing))
     invariant outcome.departure is none or kinds.has(:departure)
-    invariant outcome.needs_a_ball(kinds) or outcome.is_only_penalty_or_retirement()
-    invariant laws.is_between_balls(notation)
+    invariant (every part in lowered.bytes.parts('+') { laws.is_penalty_or_retirement(part) })
       == (not outcome.needs_a_ball(kinds)
         and every part in _rest.remaining() { laws.is_penalty_or_retirement(part) })
     invariant (every part in lowered.bytes.parts('+') { not laws.is_illegal_call(part) })
-      == (outcome.call == :legal
+      == (outcome.call is :legal | :between_balls
         and every part in _rest.remaining() { not laws.is_illegal_call(part) })
 
     taken = try outcome.add_part(part)
@@ -76,12 +82,14 @@ pub fn parse(notation: Str) -> Outcome? {
     kinds.extend(taken)
   }
 
+  // `dead` is only for a wicket.
+  if outcome.call == :between_balls and outcome.wicket() is none { return none }
   if not outcome.needs_a_ball(kinds) { outcome.call = :between_balls }
   outcome
 }
 
-// Only a penalty or a retirement can happen without a ball. This takes the kinds of the parts that
-// were typed, since the `.` in `.+5p` leaves no mark on the outcome.
+// Without `dead`, only a penalty or a retirement is between balls. This takes the kinds of the
+// parts that were typed, since the `.` in `.+5p` leaves no mark on the outcome.
 fn Outcome.needs_a_ball(self, kinds: Set<PartKind>) -> Bool {
   kinds.has(:call)
     or kinds.has(:runs)
@@ -131,13 +139,16 @@ fn Outcome.add_part(edit self, part: Str) -> List<PartKind>? {
       @crossed = true
       [:crossing]
     }
+    (none, "dead") => {
+      // Nothing was bowled, so nobody ran.
+      @call = :between_balls
+      [:call, :runs, :crossing]
+    }
     else => none
   }
 }
 
-spec fn Outcome.is_only_penalty_or_retirement(self) -> Bool {
-  @off_bat == 0 and @byes == 0 and not @crossed and not laws.is_wicket(self)
-}
+spec fn Outcome.has_no_running(self) -> Bool { @off_bat == 0 and @byes == 0 and not @crossed }
 
 spec fn is_notation(text: [u8]) -> Bool {
   text.size > 0 and every byte in text { byte is '0'..='9' | 'a'..='z' | 'A'..='Z' | '.' | '+' }

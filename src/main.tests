@@ -352,6 +352,30 @@ test "a certain number gives an over a seventh legal ball" with scenarios {
   })
 }
 
+test "a batter who returns early doesn't cost the next one his turn" with scenarios {
+  typed = """
+    batters: Asha, Ben, Cal, Dev, Eve, Fay
+    0.1 Asha R 0/0
+    0.1 Cal W 0/1
+    0.2 Asha! 4 4/1
+    0.3 Asha W 4/2
+    0.4 Dev 6 10/2
+    0.5 Dev W 10/3
+    0.6 Eve 2 12/3
+
+    """
+  report = """
+    Contradictions:
+      line 4: you saw batter Asha, but the replay has Dev
+    Asha 4 + Ben 0 + Cal 0 + Dev 6 + Eve 2 + Fay 0 + extras 0 = 12/3
+
+    """
+  with_book(typed, () => {
+    expect run_command("replay book") == CommandResult { exit_code: 1, stdout: report }
+    expect read_file("book") == typed
+  })
+}
+
 test "a correction lists the wickets that it moves" with scenarios {
   typed = """
     batters: Asha, Ben, Cal, Dev, Eve

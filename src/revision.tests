@@ -116,7 +116,15 @@ fn seen_out(below: [Row]) -> Int? {
 }
 
 fn trade(edit lineup: List<Int>, player: Int, end: Int) {
-  if lineup.find(player) is some(at) { lineup.swap(at, end) } else { lineup[end] = player }
+  match lineup.find(player) {
+    none => lineup[end] = player
+    some(at) if at < 2 => lineup.swap(at, end)
+    some(at) => {
+      // He moves up the order, a place at a time, until he's next in.
+      for place in reverse 2..at { lineup.swap(place, place + 1) }
+      lineup.swap(2, end)
+    }
+  }
 }
 
 // Returns none if there's a delivery after the side is all out, or an out line that doesn't fit.

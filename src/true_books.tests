@@ -10,10 +10,13 @@ import ./report
 const team: List<Text> = ["Asha", "Ben", "Cal", "Dev", "Eve", "Fay", "Gus", "Hal"]
 
 // The batters stay at their `ends`, and the bowling moves. `bowled` counts this over's legal balls.
+// `returned` is a batter who has come back from retiring, until a line has named him.
 data Match {
   rng: random.Rng,
   ends: List<Text>,
   to_come: List<Text>,
+  retired: List<Text> = [],
+  returned: Text? = none,
   runs: Map<Text, Int> = Map(),
   total: Int = 0,
   wickets: Int = 0,
@@ -25,10 +28,17 @@ data Match {
 
 fn Match.striker(self) -> Text { @ends[@over % 2] }
 
+fn Match.name_at(edit self, end: Int) -> Text {
+  if @returned != @ends[end] { return @ends[end] }
+  @returned = none
+  @ends[end] + "!"
+}
+
 fn Match.write(edit self, result: Str) {
   mark = if @marks_number { "!" } else { "" }
   @marks_number = false
-  @written.add("{@over}.{@bowled + 1}{mark} {@striker()} {result} {@total}/{@wickets}\n")
+  name = @name_at(@over % 2)
+  @written.add("{@over}.{@bowled + 1}{mark} {name} {result} {@total}/{@wickets}\n")
 }
 
 fn Match.hit(edit self, is_no_ball: Bool) {
@@ -39,22 +49,37 @@ fn Match.hit(edit self, is_no_ball: Bool) {
   if runs % 2 == 1 { @ends.swap(0, 1) }
 }
 
+// The book can't show a return until it names the batter, so his partner stays until then.
+fn Match.can_leave(self, end: Int) -> Bool { @to_come.size > 0 and @returned != @ends[1 - end] }
+
+fn Match.retire(edit self, end: Int) {
+  @write(if end == @over % 2 { "R" } else { "Rn" })
+  @retired.push(@ends[end])
+  @ends[end] = @to_come.remove(0)
+}
+
 fn Match.dismiss(edit self, end: Int, result: Str) {
   @wickets += 1
   @write(result)
-  @written.add("out: {@ends[end]}\n")
-  @ends[end] = @to_come.remove(0)
+  name = @name_at(end)
+  @written.add("out: {name}\n")
+  if @retired.size > 0 and @rng.below(2) == 0 {
+    @returned = @retired.remove(@rng.below(@retired.size))
+  }
+
+  @ends[end] = @returned else @to_come.remove(0)
 }
 
 // Plays up to and including the next legal ball.
 fn Match.bowl(edit self) {
-  if @to_come.size > 0 and @rng.below(15) == 0 {
-    end = @rng.below(2)
+  end = @rng.below(2)
+  if @can_leave(end) and @rng.below(15) == 0 { @retire(end) }
+  if @can_leave(end) and @rng.below(15) == 0 {
     @dismiss(end, if end == @over % 2 { "W+dead" } else { "Wn+dead" })
   }
 
   while @rng.below(5) == 0 { @hit(is_no_ball: true) }
-  if @to_come.size > 0 and @rng.below(10) == 0 {
+  if @can_leave(@over % 2) and @rng.below(10) == 0 {
     @dismiss(@over % 2, "W")
   } else {
     @hit(is_no_ball: false)

@@ -35,10 +35,12 @@
 - If a book stops while a long over is waiting for its extra ball, as after `0.7! Asha wd`, the card
   counts that over as whole: `1.0 overs`.
 - A batter who was seen trades places with the replay's striker, even if the replay had that batter
-  out or still waiting. It's reported, and the count of wickets doesn't change. Only `card` refuses
-  the book, and only if he was out.
+  out. It's reported, and the count of wickets doesn't change. Only `card` refuses the book, and only
+  if he was out.
 - A batter who was seen dismissed trades places in the same way, with whoever would have been. If
   the batter who was seen on the ball already puts that right, only the delivery is contradicted.
+- If waiting batters are seen on both a `Wn` and its out line, the displaced non-striker is next in,
+  and then the displaced striker, since the out line's trade comes second.
 - A new batter takes the place of the one who left, so faces the next ball after a plain `W`, unless
   the over has ended.
 - A line between balls is treated as a wide's is, but adds no extra beyond its penalty. So after 0.6

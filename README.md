@@ -145,6 +145,12 @@ balls.
 In all else, a line between balls is a delivery, as a wide is. `correct` can turn one into a ball,
 or a ball into one.
 
+### Batting out of turn
+
+A batter who retires goes to the end of the order, so his early return needs a `!`, on the first
+delivery or out line that names him. When any waiting batter is seen, whoever he displaces is next
+in, and the rest keep their order. It's reported as a contradiction.
+
 ### Miscounted overs
 
 An unmarked over has six legal balls, whatever numbers you typed. If the umpire miscounted, put a `!`
@@ -169,7 +175,7 @@ as a comment's is. The name is derived: the striker for `W`, and the other batte
 `?` and `!`, and reports call it `dismissed batter`.
 
 A certain name settles who was out. Before that ball, once any batter whom you saw on it has the
-strike, he trades places with whoever would have been dismissed. So he can change who faced the
+strike, he takes the place of whoever would have been dismissed. So he can change who faced the
 ball, and who gets its runs. A trade is reported as a contradiction on the out line.
 
 The book is refused if an out line's delivery is missing, has no wicket or has another out line, or
@@ -220,7 +226,8 @@ These are proved of the whole book, for every correction, removal and replay tha
   is the runs off the bat on the deliveries that have that name.
 - **The strike follows the laws.** The batters swap after odd runs and wherever an over ends,
   the next who's waiting replaces one who leaves, and nobody is at both ends. A batter whom you saw
-  gets that ball's runs, and the replay goes on from there.
+  gets that ball's runs, and the replay goes on from there. If he was waiting, whoever he displaces
+  is next in, and the rest keep their order.
 - **The batter on an out line is the one who's out** on its delivery, whether you saw him or not.
 - **Each moved wicket is found,** with both names, and no other is. A wicket has moved if the replays
   before and after the change dismiss different batters on the same delivery. So a name that was

@@ -82,8 +82,8 @@ pub fn Innings.settle_over(edit self, ball: Str) {
   if @over.has_ended() != had_ended { @swap_batters() }
 }
 
-// Has `batter` trade places with the striker, whether from the other end, from among those who are
-// waiting or from among those who are out.
+// Has `batter` trade places with the striker, whether from the other end or from among those who
+// are out. If he was waiting, the striker is next in, and the rest keep their order.
 pub fn Innings.give_strike(edit self, batter: Str) {
   claim @striker == batter
   claim if batter == old @non_striker { @non_striker == old @striker }
@@ -94,7 +94,8 @@ pub fn Innings.give_strike(edit self, batter: Str) {
   if batter == @non_striker {
     @non_striker = @striker
   } else if @waiting.find_where(name => name == batter) is some(place) {
-    @waiting[place] = @striker
+    _ = @waiting.remove(place)
+    @waiting.insert(0, @striker)
   }
 
   @striker = batter

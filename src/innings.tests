@@ -82,3 +82,11 @@ test "a batter who's given the strike trades places with the striker" {
   innings.give_strike(batter)
   expect innings.places() == places
 }
+
+test "whoever a waiting batter displaces is next in" {
+  var innings = after("R")
+  innings.give_strike("Asha")
+  expect innings.places() == "Asha Ben Cal Dev"
+  innings.trade_for_wicket("Dev", Outcome { departure: :non_striker_out })
+  expect innings.places() == "Asha Dev Ben Cal"
+}

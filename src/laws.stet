@@ -347,7 +347,7 @@ pub spec fn Positions.about_to_lose(self, seen: [u8], outcome: Outcome) -> Posit
     some(:non_striker_out) => Positions {
       striker: if @striker == seen { @non_striker } else { @striker },
       non_striker: seen,
-      waiting: @waiting.map(name => if name == seen { @non_striker } else { name }),
+      waiting: @waiting_after_trade(seen, @non_striker),
     }
     else => self
   }
@@ -358,8 +358,14 @@ pub spec fn Positions.facing(self, seen: [u8]) -> Positions {
   Positions {
     striker: seen,
     non_striker: if @non_striker == seen { @striker } else { @non_striker },
-    waiting: @waiting.map(name => if name == seen { @striker } else { name }),
+    waiting: @waiting_after_trade(seen, @striker),
   }
+}
+
+// If the batter who was seen was waiting, whoever he displaces is next in.
+spec fn Positions.waiting_after_trade(self, seen: [u8], displaced: [u8]) -> [[u8]] {
+  at = @waiting.find(seen) else return @waiting
+  [displaced] + @waiting[..at] + @waiting[at + 1..]
 }
 
 pub spec fn Positions.after_ball(self, outcome: Outcome, over: OverCount) -> Positions {

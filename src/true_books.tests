@@ -53,6 +53,8 @@ fn Match.hit(edit self, is_no_ball: Bool) {
 fn Match.can_leave(self, end: Int) -> Bool { @to_come.size > 0 and @returned != @ends[1 - end] }
 
 fn Match.retire(edit self, end: Int) {
+  // `Rn` doesn't name him, so a return that ended that way would have no place for its mark.
+  if end != @over % 2 and @returned == @ends[end] { return }
   @write(if end == @over % 2 { "R" } else { "Rn" })
   @retired.push(@ends[end])
   @ends[end] = @to_come.remove(0)

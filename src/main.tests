@@ -435,6 +435,45 @@ test "no move is listed if the uncorrected book would be refused" with scenarios
   })
 }
 
+test "a removal's moves go by the names in the file" with scenarios {
+  singles = "batters: Asha, Ben, Cal\n0.1 Asha 1 1/0\n0.1 Asha 1 1/0\n0.2 Ben W 1/1\n"
+  twos = "batters: Asha, Ben, Cal\n0.1 Asha 2 2/0\n0.1 Asha 2 2/0\n0.2 Ben W 2/1\n"
+  stays = "Removed line 3: 1\n  0.1 Asha 1 1/0\nAsha 1 + Ben 0 + Cal 0 + extras 0 = 1/1\n"
+  moves = """
+    Removed line 3: 2
+      0.1 Asha 2 2/0
+    Rewritten:
+      line 3: batter Ben -> Asha
+    Wickets moved:
+      line 3: Ben -> Asha
+    Asha 2 + Ben 0 + Cal 0 + extras 0 = 2/1
+
+    """
+  with_book(singles, () => {
+    expect run_command("remove book line:3") == CommandResult { stdout: stays }
+    write_file("book", twos)
+    expect run_command("remove book line:3") == CommandResult { stdout: moves }
+  })
+}
+
+test "so do a correction's, and a replay lists none" with scenarios {
+  report = """
+    Corrected line 2: 2 -> 4
+    Rewritten:
+      line 2: score 2/0 -> 4/0
+      line 3: score 2/1 -> 4/1
+      line 4: dismissed batter Ben -> Asha
+    Wickets moved:
+      line 3: Ben -> Asha
+    Asha 4 + Ben 0 + Cal 0 + extras 0 = 4/1
+
+    """
+  with_book("batters: Asha, Ben, Cal\n0.1 Asha 2 2/0\n0.2 Asha W 2/1\nout: Ben, b Jones\n", () => {
+    expect not run_command("replay book --dry-run").stdout.contains("moved")
+    expect run_command("correct book 0.1 4") == CommandResult { stdout: report }
+  })
+}
+
 const run_out = """
   batters: Asha, Ben, Cal
   0.1 Asha 2 2/0

@@ -152,6 +152,18 @@ pub spec fn seen_on(line: Line) -> [u8]? {
   if dismissal.batter.is_certain { dismissal.batter.text } else { none }
 }
 
+// Whom the file names as out on this line: the out line's batter, or else the delivery's for a W.
+pub spec fn named_out(line: Line, below: [Line]) -> [u8]? {
+  :delivery(Delivery { batter, outcome, .. }) = line.entry else return none
+  if below.find_where(is_delivery_or_out_line) is some(at)
+      and below[at].entry is :dismissal(dismissal)
+      and dismissal.batter.text != "?" {
+    return dismissal.batter.text
+  }
+
+  if outcome.departure == :striker_out and batter.text != "?" { batter.text } else { none }
+}
+
 // Who'd have been out on the last wicket in these lines, but for a certain name on its out line.
 pub spec fn due_out(order: BattingOrder, lines: [Line]) -> [u8] {
   last = lines.last() else return []

@@ -59,12 +59,15 @@ pub fn Revision.new(original: Book, change: Change?) -> Revision {
   claim if succeeds and not is_removal { result.replayed.follows_laws(original.lines) }
   claim if succeeds and original.is_well_formed() { result.replayed.book.is_well_formed() }
 
-  // The moves are those between the replays before and after a change, if there are both.
+  // A change lists every wicket that it takes from the batter who had it, and none that stays.
   claim if succeeds {
-    if change is not none and replay.replay(original) returns before {
-      are_moves(result.moved, before.wickets, result.replayed.wickets, result.changed)
+    Revision { moved, replayed: after, changed: done } = result
+    if change is none {
+      moved.is_empty()
+    } else if replay.replay(original) returns before {
+      are_moves(moved, original.lines, before.wickets, after.wickets, done)
     } else {
-      result.moved.is_empty()
+      are_moves(moved, original.lines, [], after.wickets, done)
     }
   }
 
@@ -129,7 +132,6 @@ fn wickets_of(scorebook: Book) -> List<Wicket> {
 }
 
 fn moved_wickets(before: [Wicket], after: [Wicket], changed: Changed?) -> List<MovedWicket> {
-  claim if replay.is_in_order(before) { are_moves(result, before, after, changed) }
   claim if before.is_empty() { result.is_empty() }
 
   var moved = List<MovedWicket>()
@@ -147,6 +149,7 @@ fn moved_wickets(before: [Wicket], after: [Wicket], changed: Changed?) -> List<M
 // Whether it lists just the deliveries that dismiss someone in both, but a different batter.
 spec fn are_moves(
   moved: [MovedWicket],
+  typed: [Line],
   before: [Wicket],
   after: [Wicket],
   changed: Changed?,
@@ -161,10 +164,19 @@ spec fn are_moves(
     every was: Text {
       every now: Text {
         moved.has(MovedWicket { index, before: was, after: now })
-          == (was != now and dismisses(before, was_at, was) and dismisses(after, index, now))
+          == (was != now
+            and had_wicket(typed, before, was_at, was)
+            and dismisses(after, index, now))
       }
     }
   }
+}
+
+// The file's name comes first, and `replayed` only has a say where it gives none.
+spec fn had_wicket(typed: [Line], replayed: [Wicket], index: Int, batter: [u8]) -> Bool {
+  if not (0 <= index < typed.size and laws.takes_wicket(typed[index])) { return false }
+  named = laws.named_out(typed[index], typed[index + 1..])
+  named == batter or (named is none and dismisses(replayed, index, batter))
 }
 
 spec fn dismisses(wickets: [Wicket], index: Int, batter: [u8]) -> Bool {

@@ -4,6 +4,8 @@
 - Should `0.7!` reach back to an unmarked wide or no-ball just above it? For now a number has its
   say from its own line on, as a batter who was seen does. So that wide is still 1.1, to the other
   batter, unless it's marked `0.7!` too.
+- Has a wicket moved if `correct` makes it, on a ball that had none but whose out line named another
+  batter? For now a delivery needs a wicket both before and after, so that name is only a rewrite.
 
 ## Rules that must always hold
 1. The team's total is the batters' runs plus the extras, and no run is lost or counted twice.
@@ -21,7 +23,8 @@
 9. A batter whom I saw dismissed is the one who's out.
 10. A removal takes out exactly one delivery, the one that I named, and I'm shown every line that it
     deletes.
-11. I'm told of every wicket that a removal moves to another batter, and of no other.
+11. A correction or a removal lists every wicket that it takes from the batter whom my file named,
+    and none that stays with him.
 
 ## Other rules
 - The file's format and its wickets are as README.md gives them, with one innings to a file.

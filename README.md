@@ -52,13 +52,16 @@ BALL is the number that the file has now. A wide, a no-ball or a line between ba
 number with the next ball, so name one of those by its line, as in
 `scorebook correct match.txt line:6 2wd`.
 
-`correct` compares the replays before and after the correction. If a delivery dismisses someone in
-both, but a different batter, it's listed between the rewrites and the contradictions:
+If a delivery has a wicket both before and after the correction, but a different batter is now out,
+it's listed between the rewrites and the contradictions:
 
     Wickets moved:
       line 5: Ben -> Asha
 
-That doesn't affect the exit code, and it's left out if the uncorrected book would be refused.
+Who was out before is the name that your file had: the out line's, or failing that, for a `W`, the
+delivery's batter. Where neither gives a name (`?` isn't one), it comes from a replay of the
+uncorrected book, and if that would be refused, the wicket is left out. Moves don't affect the exit
+code, and `replay` lists none.
 
 The exit code is 0 if all agrees, 1 if there are contradictions (the file is still rewritten), 2 if
 the command was refused or the file couldn't be read or saved, and 3 if the report couldn't be
@@ -229,9 +232,9 @@ These are proved of the whole book, for every correction, removal and replay tha
   gets that ball's runs, and the replay goes on from there. If he was waiting, whoever he displaces
   is next in, and the rest keep their order.
 - **The batter on an out line is the one who's out** on its delivery, whether you saw him or not.
-- **Each moved wicket is found,** with both names, and no other is. A wicket has moved if the replays
-  before and after the change dismiss different batters on the same delivery. So a name that was
-  already wrong in your file doesn't count, and none are found if the book was refused before.
+- **Each moved wicket is found,** with both names, and no other is. A wicket has moved if the change
+  leaves it with a batter other than the one whom your file named. If the file named nobody, it goes
+  by the earlier replay, and isn't found if that would be refused.
 - **An over has six legal balls that were really bowled,** unless a certain number says otherwise.
   That goes by the results as you typed them, and holds again after a miscounted over.
 - **A line between balls isn't one of the six.** It adds no runs but its penalty, and takes a wicket

@@ -14,7 +14,7 @@ const tally_mark = "="
 const byte_order_mark = "\u{feff}"
 
 // Stands for a name or a figure that the scorer has left for the replay to fill in.
-const unknown = "?"
+pub const unknown = "?"
 
 pub data Book { order: BattingOrder, lines: List<Line> }
 

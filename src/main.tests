@@ -409,13 +409,11 @@ test "a correction lists the wickets that it moves" with scenarios {
   })
 }
 
-test "a move is between two replays, whatever the file says, and exits with 0" with scenarios {
+test "a wicket that stays with the batter whom the file named hasn't moved" with scenarios {
   report = """
     Corrected line 2: W -> Wn
     Rewritten:
       line 2: batter Ben -> Asha
-    Wickets moved:
-      line 2: Asha -> Ben
     Asha 0 + Ben 0 + extras 0 = 0/1
 
     """
@@ -424,7 +422,7 @@ test "a move is between two replays, whatever the file says, and exits with 0" w
   })
 }
 
-test "no move is listed if the uncorrected book would be refused" with scenarios {
+test "a wicket with no name isn't listed if the uncorrected book would be refused" with scenarios {
   (typed, result) = each(
     ("batters: A, B, C\n? ? W ?\n? ? W ?\n? ? W ?\n", "1"),
     ("batters: A, B, C\n? ? . ?\nout: ?\n? ? W ?\n", "W"),
@@ -694,7 +692,7 @@ test "a wide is removed by its line, and a dry run has the new line numbers" wit
   })
 }
 
-test "a removal can mend a book that's refused, and then lists no move" with scenarios {
+test "a removal can mend a book that's refused" with scenarios {
   typed = "batters: Asha, Ben, Cal\n0.1 Asha W 0/1\n0.1 Asha W 0/1\n0.2 Cal 4 4/1\n"
   totals = "Asha 0 + Ben 0 + Cal 4 + extras 0 = 4/1\n"
   number = each(2, 3)

@@ -117,7 +117,9 @@ pub fn Revision.new(original: Book, change: Change?) -> Revision {
     fail Problem { ..problem, line_number }
   }
 
-  Revision { changed, moved: moved_wickets(earlier, replayed.wickets, changed), replayed }
+  if change is none { return Revision { changed, moved: [], replayed } }
+  moved = moved_wickets(original.lines, earlier, replayed.wickets, changed)
+  Revision { changed, moved, replayed }
 }
 
 // Where the line at this index was before the change.
@@ -125,25 +127,44 @@ fn old_index(changed: Changed?, index: Int) -> Int {
   if changed is some(:removed(removed)) { removed.kept[index] } else { index }
 }
 
-// A book that would be refused has no wickets to compare, though a change may yet mend it.
+// A book that would be refused has no replay to go by, though a change may yet mend it.
 fn wickets_of(scorebook: Book) -> List<Wicket> {
   replayed = replay.replay(scorebook) catch Problem(_) { return [] }
   replayed.wickets
 }
 
-fn moved_wickets(before: [Wicket], after: [Wicket], changed: Changed?) -> List<MovedWicket> {
-  claim if before.is_empty() { result.is_empty() }
+// `typed` is the book before the change, and `before` has the wickets of its replay.
+fn moved_wickets(
+  typed: [Line],
+  before: [Wicket],
+  after: [Wicket],
+  changed: Changed?,
+) -> List<MovedWicket> {
+  claim if replay.is_in_order(before) { are_moves(result, typed, before, after, changed) }
 
   var moved = List<MovedWicket>()
   for now in after {
-    was_at = old_index(changed, now.index)
-    if before.first_where(wicket => wicket.index == was_at) is some(was)
-        and was.batter != now.batter {
-      moved.push(MovedWicket { index: now.index, before: was.batter, after: now.batter })
+    if who_was_out(typed, before, old_index(changed, now.index)) is some(was)
+        and was != now.batter {
+      moved.push(MovedWicket { index: now.index, before: was, after: now.batter })
     }
   }
 
   moved
+}
+
+// Returns none if the delivery had no wicket, or if neither the file nor its replay says whose.
+fn who_was_out(typed: [Line], replayed: [Wicket], index: Size) -> Text? {
+  :delivery(delivery) = typed[index].entry else panic("a wicket falls on a delivery")
+  wicket = try delivery.outcome.wicket()
+  if out_lines.find(typed, index) is some((_, dismissal))
+      and dismissal.batter.text != book.unknown {
+    dismissal.batter.text
+  } else if wicket.is_striker and delivery.batter.text != book.unknown {
+    delivery.batter.text
+  } else {
+    replayed.first_where(each => each.index == index)?.batter
+  }
 }
 
 // Whether it lists just the deliveries that dismiss someone in both, but a different batter.

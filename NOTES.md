@@ -38,8 +38,8 @@
 - If a book stops while a long over is waiting for its extra ball, as after `0.7! Asha wd`, the card
   counts that over as whole: `1.0 overs`.
 - A batter who was seen trades places with the replay's striker, even if the replay had that batter
-  out. It's reported, and the count of wickets doesn't change. Only `card` refuses the book, and only
-  if he was out.
+  out. It's reported, and the count of wickets doesn't change. Only `card` refuses the book, and
+  only if he was out.
 - A batter who was seen dismissed trades places in the same way, with whoever would have been. If
   the batter who was seen on the ball already puts that right, only the delivery is contradicted.
 - If waiting batters are seen on both a `Wn` and its out line, the displaced non-striker is next in,

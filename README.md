@@ -156,8 +156,8 @@ in, and the rest keep their order. It's reported as a contradiction.
 
 ### Miscounted overs
 
-An unmarked over has six legal balls, whatever numbers you typed. If the umpire miscounted, put a `!`
-on the first number that shows it, even if that's a wide's. It moves an over's end in just two ways:
+An unmarked over has six legal balls, whatever numbers you typed. If the umpire miscounted, put a
+`!` on the first number that shows it, even a wide's. It moves an over's end in just two ways:
 
 - The next over's first number ends this over, if this one has had a legal ball. So after five
   balls, write `1.1!`.
@@ -280,14 +280,17 @@ These are only tested:
 
 - What runs and wickets a result stands for, such as three extras for `nb+2b`. The proved figures
   start from those. Which results count toward the six, or are between balls, is proved.
-- Which command lines are accepted.
+- Which results and command lines are accepted.
 - That the batting order and your other lines are read as you meant them, or else refused, and the
   messages for that.
 - How many spaces follow a rewritten cell.
 - Which line a refusal names.
 - On a card, how the overs are written, which kind each extra is, the text of how a batter was out,
   and whether one who isn't out is `not out`, `retired` or `did not bat`.
-- The printed report and card. They're compared with a separate model of the laws, as are whole
-  books after a correction or a removal.
+- The rest of the printed report, and the card. They're compared with a separate model of the laws,
+  as are whole books after a correction or a removal.
+- That a replay leaves a true book alone, on drawn matches with miscounted overs, wickets between
+  balls and early returns.
+- That the deleted lines go to standard error if the report is lost.
 - That a correction or a removal is saved in full or not at all, under simulated crashes, power cuts
   and simultaneous runs.

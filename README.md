@@ -58,6 +58,8 @@ it's listed between the rewrites and the contradictions:
     Wickets moved:
       line 5: Ben -> Asha
 
+A wicket that the correction adds or takes away hasn't moved, even if an out line's name changes.
+
 Who was out before is the name that your file had: the out line's, or failing that, for a `W`, the
 delivery's batter. Where neither gives a name (`?` isn't one), it comes from a replay of the
 uncorrected book, and if that would be refused, the wicket is left out. Moves don't affect the exit

@@ -9,7 +9,7 @@ fn refusal(text: Str) -> Text {
 
 test "a book is written back exactly as it was typed" { expect parse(untidy).typed() == untidy }
 
-test "a delivery's columns and marks" {
+test "a delivery's columns and marks are read as they were typed" {
   book = parse(untidy)
   expect book.order == ["J Smith", "Zoë"]
   :delivery(delivery) = book.lines[3].entry else panic("the fourth line is a delivery")
@@ -20,7 +20,7 @@ test "a delivery's columns and marks" {
   expect book.lines[3].comment == "#four # and more!\r\n"
 }
 
-test "an out line's name, its mark and how the batter was out" {
+test "an out line is read as a name, its mark and how the batter was out" {
   (line, name, is_certain, how) = each(
     ("out: A", "A", false, ""),
     ("Out:?,", "?", false, ","),
@@ -62,7 +62,7 @@ test "however a line ends, the next is read as a line of its own, or the book is
   }
 }
 
-test "nor can a line break hide a line in an out line" {
+test "an out line is refused if a stray line break in it would hide another line" {
   above = "batters: A, B\n? ? W ?\n" + each("out:", "out: A", "out: A,", "out: A, b Jones ")
   for below in ["? ? 4 ?", "  ? B! 4 ? # four", "= total 9/0!", "out: B"] {
     for ending in line_endings[2..] {
@@ -81,7 +81,7 @@ test "a line break with nothing after it in a comment hides nothing, so it's kep
   expect parse(text).typed() == text
 }
 
-test "a mistake in the batting order" {
+test "a mistake in the batting order is refused, with the reason" {
   missing = "expected the batting order first, as in: batters: Asha, Ben, Cal"
   expect refusal(each("", "# rained off\n")) == "0: {missing}"
   expect refusal("0.1 A 1 1/0\nbatters: A, B") == "1: {missing}"
@@ -93,7 +93,7 @@ test "a mistake in the batting order" {
     == "2: a second batting order; give each innings its own file"
 }
 
-test "a mistake in a delivery" {
+test "a mistake in a delivery is refused, with its line and the reason" {
   (line, message) = each(
     ("0.1 A 1", "expected a ball, a batter, a result and a score, as in: 0.1 A 4 4/0"),
     ("1 A 1 1/0", `"1" isn't a ball's number, such as 0.1`),
@@ -107,7 +107,7 @@ test "a mistake in a delivery" {
   expect refusal("batters: A, B\n\n{line}\n") == "3: {message}"
 }
 
-test "a mistake in an out line" {
+test "a mistake in an out line is refused, with its line and the reason" {
   expected = "expected who was out, as in: out: A, b Jones"
   (line, message) = each(
     ("out:", expected),
@@ -120,7 +120,7 @@ test "a mistake in an out line" {
   expect refusal("batters: A, B\n? ? W ?\n{line}\n") == "3: {message}"
 }
 
-test "a mistake in a total" {
+test "a mistake in a total is refused, with its line and the reason" {
   expected = "expected a batter, extras or total, and a figure, as in: = A 12"
   (line, message) = each(
     ("=", expected),

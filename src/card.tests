@@ -93,7 +93,7 @@ test "there's no card if a batter is seen after he's out" {
   expect refusal("W / Wn / Ben! . / Asha! .") == "4: Ben was already out on line 3"
 }
 
-test "his own wicket isn't an earlier one, and a derived name doesn't bring him back" {
+test "a card allows a batter seen on his own wicket or after retiring, and any derived name" {
   expect refusal(each("Asha! W / out: Asha!", "W / Asha W / out: Asha", "R / Asha! ."))
     == "accepted"
 }

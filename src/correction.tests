@@ -12,12 +12,12 @@ fn attempt(place: Str, result: Str) -> Text {
   scorebook.typed()
 }
 
-test "only the result is replaced" {
+test "a correction replaces only the result" {
   expect attempt(each("0.1", "line:2"), "1lb") == original.replace("2   2/0", "1lb 2/0")
   expect attempt("line:3", "nb") == original.replace("wd", "nb")
 }
 
-test "the new result may be marked as certain" {
+test "a corrected result may be marked as certain" {
   expect attempt("0.1", "1!") == original.replace("2   2/0", "1!  2/0")
 }
 
@@ -25,7 +25,7 @@ test "a certain result isn't replaced" {
   expect attempt("line:4", "6") == "the result 4! is marked as certain; remove its ! to correct it"
 }
 
-test "the place has to name exactly one delivery" {
+test "a correction has to name exactly one delivery" {
   expect attempt("0.2", "1")
     == "more than one delivery is numbered 0.2; name line:3 or line:4 instead"
   expect attempt("0.3", "1") == "there's no ball 0.3"
@@ -34,7 +34,7 @@ test "the place has to name exactly one delivery" {
   expect attempt("line:{number}", "1") == "there's no delivery on line {number}"
 }
 
-test "the new result has to be one" {
+test "a correction to something that isn't a result is refused" {
   result = each("", "single", "1 # a remark", " 1", "1!!")
   expect attempt("0.1", result) == "\"{result}\" isn't a result, such as 4, wd, nb+2, 1lb or W"
 }

@@ -30,7 +30,7 @@ test "wides and no-balls don't count toward the six" {
   expect after(". . . . . . wd").striker == "Ben"
 }
 
-test "nor does what happens between balls, which never ends an over" {
+test "what happens between balls doesn't count toward the six, or end an over" {
   between = each("5p", "R", "Rn", "5p+R")
   expect after(". . . . . {between} {between}").over.next_ball() == "0.6"
   expect after(". . . . . . {between}").over.next_ball() == "1.1"

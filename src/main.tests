@@ -110,7 +110,7 @@ test "a report that nobody reads has its own exit code" with scenarios {
   })
 }
 
-test "so has a card that nobody reads" with scenarios {
+test "a card that nobody reads has a lost report's exit code" with scenarios {
   with_book(sketch, () => {
     process = start_command("card book")
     process.close_output()

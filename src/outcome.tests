@@ -1,4 +1,4 @@
-test "each part of the notation" {
+test "each part of a result is read by itself" {
   expect parse(".") == Outcome {}
   expect parse("0") == Outcome {}
   expect parse("4") == Outcome { off_bat: 4 }
@@ -26,7 +26,7 @@ test "a penalty, a retirement or both happened between balls" {
   expect parse(each("0p", "5P", "r", "RN", "5p+R", "r+5P", "Rn+5p"))?.call == :between_balls
 }
 
-test "any other part makes it a ball" {
+test "a penalty or a retirement with any other part is a ball" {
   expect parse(each(".+5p", "0+5p", ".+R", "1+Rn", "R+x", "5p+W", "0b+R"))?.call == :legal
   expect parse("5p+wd")?.call == :wide
   expect parse("nb+R")?.call == :no_ball
@@ -45,12 +45,12 @@ test "parts that can't happen on one ball are refused" {
 // Scorers disagree on whether `2nb` includes the no-ball's own run, and on who gets the rest.
 test "a no-ball takes no count" { expect parse("2nb") is none }
 
-test "runs are in range" {
+test "a count in a result is at most 4,294,967,295" {
   expect parse("4294967295") == Outcome { off_bat: 4_294_967_295 }
   expect parse(each("4294967296", "99999999999999999999b")) is none
 }
 
-test "extras, and whether the batters change ends" {
+test "a result decides the extras, and whether the batters change ends" {
   (notation, extras, changes_ends) = each(
     ("1", 0, true),
     ("2", 0, false),

@@ -23,7 +23,7 @@ fn attempt(typed: Str, place: Str) -> Text {
   scorebook.typed()
 }
 
-test "only the delivery's line goes, with its comment" {
+test "a removal takes only the delivery's line, with its comment" {
   (place, line) = each(
     ("line:4", "0.2 Cal  WD 1/1 # down the leg side\n"),
     ("line:5", "0.2 Cal  5p 6/1\n"),
@@ -32,18 +32,18 @@ test "only the delivery's line goes, with its comment" {
   expect attempt(original, place) == original.replace(line, "")
 }
 
-test "an out line goes with its delivery, and what's between them stays" {
+test "an out line is removed with its delivery, and what's between them stays" {
   expect attempt(original, "line:6")
     == original.replace("0.2 Cal  W  6/2\n", "").replace("OUT: Cal, lbw b Jones # plumb\n", "")
 }
 
-test "so does an out line that doesn't fit, and it never passes to the delivery above" {
+test "an out line that doesn't fit is removed too, and never passes to the delivery above" {
   above = "batters: A, B, C\n0.1 A W 0/1\n"
   expect attempt(above + "0.2 C . 0/1\nout: C\n", "0.2") == above
   expect attempt(above + "0.2 C W 0/2\nout: C\n# again\nout: C\n", "0.2") == above + "# again\n"
 }
 
-test "the lines that are left keep their endings" {
+test "the lines that a removal leaves keep their endings" {
   typed = "\u{feff}batters: A, B\r\n0.1 A 1 1/0\n\t0.2 B 1 2/0 \r\n0.3 A 1 3/0"
   (place, line) =
     each(("0.1", "0.1 A 1 1/0\n"), ("0.2", "\t0.2 B 1 2/0 \r\n"), ("0.3", "0.3 A 1 3/0"))
@@ -63,7 +63,7 @@ test "nothing that's certain is removed" {
     == "{refusal} is marked as certain; take off its ! to remove the ball"
 }
 
-test "the place has to name exactly one delivery" {
+test "a removal has to name exactly one delivery" {
   expect attempt(original, "0.2")
     == "0: more than one delivery is numbered 0.2; name line:4 or line:5 or line:6 instead"
   expect attempt(original, "0.4") == "0: there's no ball 0.4"

@@ -128,7 +128,7 @@ test "nobody bats once the side is all out" {
   }
 }
 
-test "nor can anything happen between balls once the side is all out" {
+test "nothing happens between balls once the side is all out" {
   last = "? ? {each("5p", "R", "Rn")} ?"
   expect replay_lines(["? ? W ?", "? ? W ?", "? ? W ?", last]) fails Problem {
     line_number: some(5),
@@ -189,7 +189,7 @@ test "a batter who was seen dismissed trades places with whoever would have been
   expect replayed.contradictions().join("") == contradictions
 }
 
-test "the batter who was seen on the ball has the strike before that trade" {
+test "a batter who was seen on the ball has the strike before the out line's trade" {
   expect replay_lines(["? Ben! W ?", "out: Ben!"]).contradictions() == ["Ben v Asha"]
   expect replay_lines(["? Ben! Wn ?", "out: Asha!"]).contradictions() == ["Ben v Asha"]
   expect replay_lines(["? Ben! Wn ?", "out: Dev!"]).contradictions() == ["Ben v Asha", "Dev v Asha"]

@@ -384,7 +384,7 @@ fn check_change(before: Modeled, change: Change, heading: Str, expected: Modeled
   expect scorecard == model_card(after.log, after.overs)
 }
 
-test "a corrected book is the one that the model would have scored" (
+test "a change to any short book agrees with the model" (
   before: List<Row>,
   mistaken: Bowled,
   layout: Layout,
@@ -408,7 +408,10 @@ test "a corrected book is the one that the model would have scored" (
 }
 
 // Generated lists are short and full of observations, which would hide a wrong striker.
-test "so is a long innings with few observations" (seed: u64, ball: Ball) {
+test "a change to a long innings with few observations agrees with the model" (
+  seed: u64,
+  ball: Ball,
+) {
   var rng = random.new(seed), rows = List<Row>(), wickets = 0
   while rows.size < 60 and wickets < 5 {
     var next = Ball.all[rng.below(Ball.all.size)]
@@ -422,7 +425,7 @@ test "so is a long innings with few observations" (seed: u64, ball: Ball) {
   check_removal(rows, rng.below(rows.size))
 }
 
-test "so is an innings with out lines" (seed: u64) {
+test "a change to an innings with out lines agrees with the model" (seed: u64) {
   var rng = random.new(seed), rows = List<Row>(), deliveries = List<Int>(), wickets = 0
   while deliveries.size < 30 and wickets < 5 {
     ball = Ball.all[rng.below(Ball.all.size)]
@@ -447,7 +450,7 @@ test "so is an innings with out lines" (seed: u64) {
 }
 
 // The numbers are close to the true ones, so that many of them move the end of an over.
-test "so is an innings with certain numbers" (seed: u64) {
+test "a change to an innings with certain numbers agrees with the model" (seed: u64) {
   var rng = random.new(seed), rows = List<Row>(), wickets = 0
   while rows.size < 24 and wickets < 5 {
     over = rows.size / 8 + rng.below(2)
@@ -464,7 +467,7 @@ test "so is an innings with certain numbers" (seed: u64) {
 }
 
 // Players 0 and 1 are batting by then, 2 is out and 3 is waiting.
-test "so is each mix of names on a wicket and its out line" {
+test "each mix of names on a wicket and its out line agrees with the model" {
   marks = [Mark.unmarked, :seen(0), :seen(1), :seen(2), :seen(3)]
   wicket = Bowled { ball: each(:bowled, :run_out), batter: each(marks) }
   events = [
@@ -482,7 +485,7 @@ test "so is each mix of names on a wicket and its out line" {
 }
 
 // Between them, the two corrections change the next ball's number, its batter and its score.
-test "so is each mix of marks on one delivery" {
+test "each mix of marks on one delivery agrees with the model" {
   marks = [Mark.unmarked, :agreed, :seen(1)]
   marked = Bowled { ball: :four, number: each(marks), batter: each(marks), score: each(marks) }
   rows = [Row { event: :bowled(Bowled { ball: :two }) }, Row { event: :bowled(marked) }]
@@ -490,7 +493,7 @@ test "so is each mix of marks on one delivery" {
   for index in 0..2 { check_removal(rows, index) }
 }
 
-test "so is each kind of total, as the only thing that's marked" {
+test "each kind of total, as the only thing that's marked, agrees with the model" {
   counted = Event.counted(each(:player(0), :extras, :total), each(:agreed, :seen(10)))
   rows = [Row { event: :bowled(Bowled { ball: :two }) }, Row { event: counted }]
   check_correction(rows, 0, :bye)

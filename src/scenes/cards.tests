@@ -2,7 +2,7 @@
 import server/scenarios { CommandResult, read_file, run_command, write_file }
 import ./setup { refused, with_book }
 
-test "a card" with scenarios {
+test "a card has each batter, the extras, the total and the wickets" with scenarios {
   typed = """
     batters: Asha, Ben, Cal
     0.1 Asha 2 2/0

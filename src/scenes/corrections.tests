@@ -2,7 +2,7 @@
 import server/scenarios { CommandResult, read_file, run_command }
 import ./setup { one_over, refused, with_book }
 
-test "a two was really a single" with scenarios {
+test "correcting a two to a single rewrites the later names and scores" with scenarios {
   report = """
     Corrected line 2: 2 -> 1
     Rewritten:

@@ -80,7 +80,7 @@ test "a removal's moves go by the names in the file" with scenarios {
   })
 }
 
-test "so do a correction's, and a replay lists none" with scenarios {
+test "a correction's moves go by the names in the file, and a replay lists none" with scenarios {
   report = """
     Corrected line 2: 2 -> 4
     Rewritten:

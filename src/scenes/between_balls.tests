@@ -180,6 +180,24 @@ test "a ball can be corrected into a line between balls" with scenarios {
   })
 }
 
+test "a wicket on a ball can be corrected into one between balls" with scenarios {
+  typed = "batters: Asha, Ben, Cal\n0.1 Asha 4 4/0\n0.2 Asha Wn 4/1\n0.3 Asha 1 5/1\n= extras 0\n"
+  report = """
+    Corrected line 3: Wn -> DEAD+wn+5p!
+    Rewritten:
+      line 3: score 4/1 -> 9/1
+      line 4: ball 0.3 -> 0.2, score 5/1 -> 10/1
+      line 5: extras 0 -> 5
+    Asha 5 + Ben 0 + Cal 0 + extras 5 = 10/1
+    Dry run: the file wasn't changed.
+
+    """
+  with_book(typed, () => {
+    expect run_command("correct book 0.2 DEAD+wn+5p! --dry-run") == CommandResult { stdout: report }
+    expect read_file("book") == typed
+  })
+}
+
 test "a number that's shared with a line between balls is refused" with scenarios {
   typed = "batters: Asha, Ben, Cal\n0.1 Asha 4 4/0\n0.2 Asha R 4/0\n0.2 Cal 2 6/0\n"
   with_book(typed, () => {

@@ -45,6 +45,41 @@ test "a certain number gives an over a seventh legal ball" with scenarios {
   })
 }
 
+test "a certain number doesn't reach back to an unmarked wide above it" with scenarios {
+  typed =
+    five_dots + "0.6 Asha . 0/0\n0.7 Asha wd 1/0\n0.7! Asha 1 2/0\n0.8! Ben 4 6/0\n1.1 Asha 2 8/0\n"
+  report = """
+    Rewritten:
+      line 8: ball 0.7 -> 1.1, batter Asha -> Ben
+    Contradictions:
+      line 9: you saw ball 0.7, but the replay has 1.1
+      line 10: you saw ball 0.8, but the replay has 1.1
+    Asha 3 + Ben 4 + Cal 0 + extras 1 = 8/0
+
+    """
+  with_book(typed, () => {
+    expect run_command("replay book") == CommandResult { exit_code: 1, stdout: report }
+  })
+}
+
+test "a long over that's waiting for its extra ball is whole on the card" with scenarios {
+  typed = five_dots + "0.6 Asha . 0/0\n0.7! Asha wd 1/0\n"
+  scorecard = """
+    Asha: 0 off 6 (0x4, 0x6), not out
+    Ben: 0 off 0 (0x4, 0x6), not out
+    Cal: did not bat
+    Extras: 1 (b 0, lb 0, wd 1, nb 0, p 0)
+    Total: 1/0 in 1.0 overs
+    Contradictions:
+      line 8: you saw ball 0.7, but the replay has 1.1
+
+    """
+  with_book(typed, () => {
+    expect run_command("card book") == CommandResult { exit_code: 1, stdout: scorecard }
+    expect read_file("book") == typed
+  })
+}
+
 test "a batter who returns early doesn't cost the next one his turn" with scenarios {
   typed = """
     batters: Asha, Ben, Cal, Dev, Eve, Fay
@@ -66,5 +101,28 @@ test "a batter who returns early doesn't cost the next one his turn" with scenar
   with_book(typed, () => {
     expect run_command("replay book") == CommandResult { exit_code: 1, stdout: report }
     expect read_file("book") == typed
+  })
+}
+
+test "if two waiting batters are seen on a Wn, the displaced non-striker is next in"
+    with scenarios {
+  typed = """
+    batters: Asha, Ben, Cal, Dev, Eve
+    0.1 Dev! Wn 0/1
+    out: Eve!
+    0.2 Dev W 0/2
+    0.3 Asha 1 1/2
+    0.4 Ben 4 5/2
+
+    """
+  report = """
+    Contradictions:
+      line 2: you saw batter Dev, but the replay has Asha
+      line 3: you saw dismissed batter Eve, but the replay has Ben
+    Asha 1 + Ben 4 + Cal 0 + Dev 0 + Eve 0 + extras 0 = 5/2
+
+    """
+  with_book(typed, () => {
+    expect run_command("replay book") == CommandResult { exit_code: 1, stdout: report }
   })
 }

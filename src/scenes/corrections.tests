@@ -65,3 +65,12 @@ test "a dry run of a correction reports what the real one does" with scenarios {
       == CommandResult { exit_code: 1, stdout: real.stdout + "Dry run: the file wasn't changed.\n" }
   })
 }
+
+test "correcting a certain result is refused, and changes nothing" with scenarios {
+  typed = "batters: Asha, Ben, Cal\n0.1 Asha 2 2/0\n0.2 Asha 4! 6/0\n"
+  with_book(typed, () => {
+    expect run_command("correct book 0.2 6")
+      == refused("book:3: the result 4! is marked as certain; remove its ! to correct it")
+    expect read_file("book") == typed
+  })
+}

@@ -97,3 +97,19 @@ test "a correction's moves go by the names in the file, and a replay lists none"
     expect run_command("correct book 0.1 4") == CommandResult { stdout: report }
   })
 }
+
+test "a wicket that a correction adds hasn't moved, whomever its out line named" with scenarios {
+  typed = "batters: Asha, Ben, Cal\n0.1 Asha . 0/0\nout: Ben, b Jones\n0.2 Asha 4 4/0\n"
+  report = """
+    Corrected line 2: . -> W
+    Rewritten:
+      line 2: score 0/0 -> 0/1
+      line 3: dismissed batter Ben -> Asha
+      line 4: batter Asha -> Cal, score 4/0 -> 4/1
+    Asha 0 + Ben 0 + Cal 4 + extras 0 = 4/1
+
+    """
+  with_book(typed, () => {
+    expect run_command("correct book 0.1 W") == CommandResult { stdout: report }
+  })
+}

@@ -121,6 +121,34 @@ test "a removed wicket takes its out line, and isn't listed as moved" with scena
   })
 }
 
+test "a removed wicket takes all its out lines, and a later one moves" with scenarios {
+  typed = """
+    batters: Asha, Ben, Cal, Dev, Eve
+    0.1 Asha W 0/1
+    out: Asha, b Jones
+    out: Asha # again
+    ? ? W ?
+    0.3 Dev W 0/3
+
+    """
+  report = """
+    Removed line 2: W, with its out line
+      0.1 Asha W 0/1
+      out: Asha, b Jones
+      out: Asha # again
+    Rewritten:
+      line 2: ball ? -> 0.1, batter ? -> Asha, score ? -> 0/1
+      line 3: ball 0.3 -> 0.2, batter Dev -> Cal, score 0/3 -> 0/2
+    Wickets moved:
+      line 3: Dev -> Cal
+    Asha 0 + Ben 0 + Cal 0 + Dev 0 + Eve 0 + extras 0 = 0/2
+
+    """
+  with_book(typed, () => {
+    expect run_command("remove book 0.1") == CommandResult { stdout: report }
+  })
+}
+
 test "a wide is removed by its line, and a dry run has the new line numbers" with scenarios {
   typed = "batters: Asha, Ben, Cal\n0.1 Asha 2 2/0\n0.2 Asha wd 3/0\n0.2 Asha W 3/1\n= total 3/1!\n"
   report = """
@@ -169,6 +197,10 @@ test "a refused removal names a line as it still stands" with scenarios {
     (
       "0.1 Asha 4! 4/0\n",
       "2: the result 4! is marked as certain; take off its ! to remove the ball",
+    ),
+    (
+      "0.1 Asha W 0/1\nout: Asha!, b Jones\n0.2 Cal 4 4/1\n",
+      "3: the dismissed batter Asha! is marked as certain; take off its ! to remove the ball",
     ),
   )
   typed = "batters: Asha, Ben, Cal\n" + lines

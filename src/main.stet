@@ -10,7 +10,7 @@ import ./layout
 import ./places
 import ./replay { Replay }
 import ./report
-import ./revision { Change, Revision }
+import ./revision { Request, Revision }
 
 // Carries a corrected delivery through a cricket scorebook.
 data Options {
@@ -36,15 +36,15 @@ claim never uses revise_file except [run, print_card]
 
 fn main() -> u8 {
   // The command that was typed is carried out once, and its exit code is the program's.
-  claim before run(file, change, is_dry_run) {
+  claim before run(file, request, is_dry_run) {
     any cli.read<Options>(_, _, _, _, _) returned options {
       is_dry_run == options.dry_run and match options.command {
-        :replay(named) => file == named and change is none
+        :replay(named) => file == named and request is :replay
         :correct(named, ball, typed) => file == named
-          and change is some(:correct(correction))
+          and request is :correct(correction)
           and correction == Correction(ball, typed)
         :remove(named, ball) =>
-          file == named and change is some(:remove(place)) and place == places.parse(ball)
+          file == named and request is :remove(place) and place == places.parse(ball)
         :card(_) => false
       }
     }
@@ -66,7 +66,7 @@ fn main() -> u8 {
 
   options = cli.read<Options>("scorebook") catch e { return cli.report(e) }
   match options.command {
-    :replay(file) => run(file, none, options.dry_run)
+    :replay(file) => run(file, :replay, options.dry_run)
     :correct(file, ball, result) => {
       correction = Correction(ball, result) catch e { return report_error(exit_refused, e.message) }
       run(file, :correct(correction), options.dry_run)
@@ -79,10 +79,10 @@ fn main() -> u8 {
   }
 }
 
-fn run(file: cli.File, change: Change?, is_dry_run: Bool) -> u8 {
+fn run(file: cli.File, request: Request, is_dry_run: Bool) -> u8 {
   claim revise_file.calls.size == 1
   claim before revise_file(path, given, is_dry) {
-    path == file.path() and given == change and is_dry == is_dry_run
+    path == file.path() and given == request and is_dry == is_dry_run
   }
 
   claim if revise_file failed _ { result == 2 }
@@ -105,7 +105,7 @@ fn run(file: cli.File, change: Change?, is_dry_run: Bool) -> u8 {
       }
   }
 
-  revised = revise_file(file.path(), change, is_dry_run) catch e {
+  revised = revise_file(file.path(), request, is_dry_run) catch e {
     return match e {
       io.Error(error) => report_error(exit_refused, "{error.unquoted()}")
       Problem(problem) => report_error(exit_refused, locate(problem, file.text()))
@@ -116,8 +116,8 @@ fn run(file: cli.File, change: Change?, is_dry_run: Bool) -> u8 {
   exit_code = print_report(report.describe(revised) + ending, revised.replayed)
 
   // The report may have had the only copy of the lines that were deleted.
-  if exit_code == exit_report_lost and revised.changed is some(changed) and changed is :removed(_) {
-    io.print_error(report.describe_change(changed).trim_suffix("\n"))
+  if exit_code == exit_report_lost and revised.change is some(change) and change is :removed(_) {
+    io.print_error(report.describe_change(change).trim_suffix("\n"))
   }
 
   exit_code
@@ -126,7 +126,7 @@ fn run(file: cli.File, change: Change?, is_dry_run: Bool) -> u8 {
 fn print_card(file: cli.File) -> u8 {
   claim io.update never called
   claim revise_file.calls.size == 1
-  claim before revise_file(path, given, _) { path == file.path() and given is none }
+  claim before revise_file(path, given, _) { path == file.path() and given is :replay }
   claim if revise_file failed _ { result == 2 }
 
   // If the replay has a card, that's what's printed, and the exit code is as for a replay.
@@ -144,7 +144,7 @@ fn print_card(file: cli.File) -> u8 {
     }
   }
 
-  Revision { replayed, .. } = revise_file(file.path(), none, is_dry_run: true) catch e {
+  Revision { replayed, .. } = revise_file(file.path(), :replay, is_dry_run: true) catch e {
     return match e {
       io.Error(error) => report_error(exit_refused, "{error.unquoted()}")
       Problem(problem) => report_error(exit_refused, locate(problem, file.text()))
@@ -173,7 +173,7 @@ fn print_report(text: Str, replayed: Replay) -> u8 {
   if report.has_contradictions(replayed) { exit_contradicted } else { 0 }
 }
 
-fn revise_file(path: Path, change: Change?, is_dry_run: Bool) -> Revision {
+fn revise_file(path: Path, request: Request, is_dry_run: Bool) -> Revision {
   claim if is_dry_run { io.update never called }
   claim if succeeds and not is_dry_run {
     any io.update(target, _, _, _) returned _ { target == path }
@@ -185,17 +185,17 @@ fn revise_file(path: Path, change: Change?, is_dry_run: Bool) -> Revision {
   // What's returned is the revision of what the file held, in a dry run as in a real one.
   claim if succeeds and is_dry_run {
     any io.read(source, _) returned held {
-      source == path and identical(result, revise(held, change))
+      source == path and identical(result, revise(held, request))
     }
   }
 
   claim if succeeds { last revise returned revised and identical(result, revised) }
-  claim before revise(_, given) { given == change and not io.update returned _ }
+  claim before revise(_, given) { given == request and not io.update returned _ }
 
   // It has no reason of its own to refuse.
   claim if fails { io.read failed _ or io.update failed _ or revise failed _ }
 
-  if is_dry_run { return revise(io.read(path), change) }
+  if is_dry_run { return revise(io.read(path), request) }
 
   // Two runs on one file take turns here, so neither loses the other's work.
   var saved: Revision? = none
@@ -204,11 +204,11 @@ fn revise_file(path: Path, change: Change?, is_dry_run: Bool) -> Revision {
     claim if succeeds {
       contents is some(held)
         and saved is some(reported)
-        and identical(reported, revise(held, change))
+        and identical(reported, revise(held, request))
         and result == layout.text_of(reported.replayed.book.lines)
     }
 
-    revised = revise(contents else fail io.error(path, :missing), change)
+    revised = revise(contents else fail io.error(path, :missing), request)
     typed = revised.replayed.book.typed()
     saved = revised
     typed.into_bytes()
@@ -217,15 +217,15 @@ fn revise_file(path: Path, change: Change?, is_dry_run: Bool) -> Revision {
   saved else panic("an update that succeeds has called its function")
 }
 
-fn revise(contents: [u8], change: Change?) -> Revision {
+fn revise(contents: [u8], request: Request) -> Revision {
   claim if succeeds {
-    contents.utf8() is some(text) and identical(result, Revision(book.parse(text), change))
+    contents.utf8() is some(text) and identical(result, Revision(book.parse(text), request))
   }
 
   // Nothing is refused here that could be read and revised.
   claim if contents.utf8() is some(text)
       and book.parse(text) returns original
-      and Revision(original, change) returns _ {
+      and Revision(original, request) returns _ {
     succeeds
   }
 
@@ -235,7 +235,7 @@ fn revise(contents: [u8], change: Change?) -> Revision {
   }
 
   text = contents.utf8() else fail Problem { message: "isn't UTF-8 text" }
-  Revision(book.parse(text), change)
+  Revision(book.parse(text), request)
 }
 
 fn locate(problem: Problem, file_name: Str) -> Text {

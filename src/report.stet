@@ -4,7 +4,7 @@ import ./card { Batting, Card }
 import ./laws
 import ./layout { line_text }
 import ./replay { Difference, Replay }
-import ./revision { Changed, MovedWicket, Revision }
+import ./revision { Change, MovedWicket, Revision }
 
 pub fn has_contradictions(replayed: Replay) -> Bool {
   claim result == laws.is_contradicted(replayed.book)
@@ -14,19 +14,19 @@ pub fn has_contradictions(replayed: Replay) -> Bool {
 
 // The contradictions come after the rewrites, so that a long list of those can't hide them.
 pub fn describe(revised: Revision) -> Text {
-  claim if revised.changed is some(changed) { result.starts_with(describe_change(changed)) }
+  claim if revised.change is some(change) { result.starts_with(describe_change(change)) }
 
-  (revised.changed.map(describe_change) else "")
+  (revised.change.map(describe_change) else "")
     + describe_rewrites(revised.replayed)
     + describe_moves(revised.moved)
     + describe_contradictions(revised.replayed)
     + describe_totals(revised.replayed)
 }
 
-pub fn describe_change(changed: Changed) -> Text {
-  claim if changed is :removed(removed) { result.ends_with(removed.deleted.map(quote).join("")) }
+pub fn describe_change(change: Change) -> Text {
+  claim if change is :removed(removed) { result.ends_with(removed.deleted.map(quote).join("")) }
 
-  match changed {
+  match change {
     :corrected(corrected) =>
       "Corrected line {corrected.index + 1}: {corrected.before} -> {corrected.after}\n"
     :removed(removed) => {

@@ -8,123 +8,142 @@ import ./places { Place }
 import ./removal { Removed }
 import ./replay { Replay, Wicket, is_preserved, keeps_certain }
 
-pub type Change = correct(Correction) | remove(Place)
-pub type Changed = corrected(Corrected) | removed(Removed)
+// What the scorer asks for.
+pub type Request = replay | correct(Correction) | remove(Place)
 
-pub data Revision { changed: Changed?, moved: List<MovedWicket>, replayed: Replay }
+// What was done to the book before its replay.
+pub type Change = corrected(Corrected) | removed(Removed)
+
+pub data Revision { change: Change?, moved: List<MovedWicket>, replayed: Replay }
 
 // A delivery that dismissed one batter before the change, and dismisses another after it. `index`
 // is its place in the revised book.
 pub data MovedWicket { index: Size, before: Text, after: Text }
 
-pub fn Revision.new(original: Book, change: Change?) -> Revision {
-  spec is_removal = change is some(:remove(_))
+pub fn Revision.new(original: Book, request: Request) -> Revision {
   claim if succeeds { result.replayed.book.order == original.order }
-  claim if succeeds and not is_removal { result.replayed.book.lines.size == original.lines.size }
-  claim if succeeds {
-    match change {
-      none => result.changed is none
-      some(:correct(_)) => result.changed is some(:corrected(_))
-      some(:remove(_)) => result.changed is some(:removed(_))
-    }
-  }
-
-  // One result is corrected, and all else that's the scorer's own stays on its line.
-  claim if succeeds and not is_removal {
-    every at in 0..original.lines.size {
-      before = original.lines[at]
-      after = result.replayed.book.lines[at]
-      if change is some(:correct(given))
-          and result.changed is some(:corrected(corrected))
-          and corrected.index == at {
-        is_corrected(before, after, given)
-      } else {
-        is_preserved(before, after)
-      }
-    }
-  }
-
-  // The delivery that's meant is removed with its out line. Every other line stays in order, with
-  // all that's the scorer's own, and those lines are scored by the rules.
-  claim if succeeds
-      and change is some(:remove(place))
-      and result.changed is some(:removed(removed)) {
-    left = laws.without(original.lines, removed.index)
-    removed.describes(original.lines, place)
-      and result.replayed.follows_laws(left)
-      and every at, line in left { is_preserved(line, result.replayed.book.lines[at]) }
-  }
-
-  // The whole book is scored by the rules, and each cell that disagreed with them is listed.
-  claim if succeeds and not is_removal { result.replayed.follows_laws(original.lines) }
   claim if succeeds and original.is_well_formed() { result.replayed.book.is_well_formed() }
 
-  // A change lists every wicket that it takes from the batter who had it, and none that stays.
-  claim if succeeds {
-    Revision { moved, replayed: after, changed: done } = result
-    if change is none {
-      moved.is_empty()
-    } else if replay.replay(original) returns before {
-      are_moves(moved, original.lines, before.wickets, after.wickets, done)
+  // So the claims on those three functions hold of every revision.
+  claim match request {
+    :replay => if after_replay(original) returns revised {
+      succeeds and identical(result, revised)
     } else {
-      are_moves(moved, original.lines, [], after.wickets, done)
+      fails
+    }
+    :correct(given) => if after_correction(original, given) returns revised {
+      succeeds and identical(result, revised)
+    } else {
+      fails
+    }
+    :remove(place) => if after_removal(original, place) returns revised {
+      succeeds and identical(result, revised)
+    } else {
+      fails
     }
   }
 
-  // The delivery that's corrected is the one that was meant.
-  claim if succeeds
-      and change is some(:correct(given))
-      and result.changed is some(:corrected(corrected)) {
-    given.applies_to(original.lines, corrected.index)
+  match request {
+    :replay => after_replay(original)
+    :correct(given) => after_correction(original, given)
+    :remove(place) => after_removal(original, place)
   }
+}
 
-  // Apart from that, it's refused just for a delivery after the side is all out, or an out line
-  // that doesn't fit. Both are judged after the change.
-  spec outcomes = original.lines.map(outcome_on)
-  claim if change is some(:correct(given)) {
-    every at in 0..original.lines.size {
-      if given.applies_to(original.lines, at) {
-        fails
-          == is_refused(original.order, original.lines, outcomes.with_item_at(at, given.outcome))
+fn after_replay(original: Book) -> Revision {
+  claim if succeeds { result.change is none and result.moved.is_empty() }
+  claim if succeeds { is_replay_of(result.replayed, original.lines) }
+  claim fails == is_refused(original.order, original.lines, original.lines.map(outcome_on))
+
+  Revision { change: none, moved: [], replayed: replay.replay(original) }
+}
+
+fn after_correction(original: Book, given: Correction) -> Revision {
+  // The result that's meant is corrected, and all else that's the scorer's own stays on its line.
+  claim if succeeds {
+    result.change is some(:corrected(corrected))
+      and given.applies_to(original.lines, corrected.index)
+      and result.replayed.follows_laws(original.lines)
+      and every at, before in original.lines {
+        after = result.replayed.book.lines[at]
+        if at == corrected.index {
+          is_corrected(before, after, given)
+        } else {
+          is_preserved(before, after)
+        }
       }
-    }
-  } else if change is some(:remove(place)) {
-    every at in 0..original.lines.size {
-      if removal.applies_to(place, original.lines, at) {
-        left = laws.without(original.lines, at)
-        fails == is_refused(original.order, left, left.map(outcome_on))
-      }
-    }
-  } else {
-    fails == is_refused(original.order, original.lines, outcomes)
   }
 
-  earlier = if change is none { [] } else { wickets_of(original) }
+  claim if succeeds { result.lists_moves_from(original) }
+
+  // If it applies, it's refused just when the replay of the corrected book would be.
+  claim every at in 0..original.lines.size {
+    if given.applies_to(original.lines, at) {
+      outcomes = original.lines.map(outcome_on).with_item_at(at, given.outcome)
+      fails == is_refused(original.order, original.lines, outcomes)
+    }
+  }
+
+  earlier = wickets_of(original)
   var scorebook = original
-  changed: Changed? = match change {
-    none => none
-    some(:correct(correction)) => {
-      corrected = correction.apply(edit scorebook)
-      proof only_results_differ(original.lines, scorebook.lines)
-      :corrected(corrected)
-    }
-    some(:remove(place)) => :removed(removal.remove(edit scorebook, place))
+  change = Change.corrected(given.apply(edit scorebook))
+  proof only_results_differ(original.lines, scorebook.lines)
+  replayed = replay.replay(scorebook)
+  moved = moved_wickets(original.lines, earlier, replayed.wickets, change)
+  Revision { change, moved, replayed }
+}
+
+fn after_removal(original: Book, place: Place) -> Revision {
+  // The delivery that's meant is removed with its out line, and every other line stays in order.
+  claim if succeeds {
+    result.change is some(:removed(removed))
+      and removed.describes(original.lines, place)
+      and is_replay_of(result.replayed, laws.without(original.lines, removed.index))
   }
+
+  claim if succeeds { result.lists_moves_from(original) }
+
+  // If it applies, it's refused just when the replay of what's left would be.
+  claim every at in 0..original.lines.size {
+    if removal.applies_to(place, original.lines, at) {
+      left = laws.without(original.lines, at)
+      fails == is_refused(original.order, left, left.map(outcome_on))
+    }
+  }
+
+  earlier = wickets_of(original)
+  var scorebook = original
+  change = Change.removed(removal.remove(edit scorebook, place))
 
   // A refusal leaves the file as it was, so it has to name the line that's there.
   replayed = replay.replay(scorebook) catch problem {
-    line_number = problem.line_number.map(number => old_index(changed, number - 1) + 1)
+    line_number = problem.line_number.map(number => change.old_index(number - 1) + 1)
     fail Problem { ..problem, line_number }
   }
 
-  if change is none { return Revision { changed, moved: [], replayed } }
-  moved = moved_wickets(original.lines, earlier, replayed.wickets, changed)
-  Revision { changed, moved, replayed }
+  moved = moved_wickets(original.lines, earlier, replayed.wickets, change)
+  Revision { change, moved, replayed }
 }
 
 // Where the line at this index was before the change.
-fn old_index(changed: Changed?, index: Int) -> Int {
-  if changed is some(:removed(removed)) { removed.kept[index] } else { index }
+pub fn Change.old_index(self, index: Int) -> Int {
+  if self is :removed(removed) { removed.kept[index] } else { index }
+}
+
+// Whether the lines are scored by the rules, and still have all that's the scorer's own in `typed`.
+spec fn is_replay_of(replayed: Replay, typed: [Line]) -> Bool {
+  replayed.follows_laws(typed)
+    and every at, line in typed { is_preserved(line, replayed.book.lines[at]) }
+}
+
+// Whether it lists every wicket that it takes from the batter who had it, and none that stays.
+spec fn Revision.lists_moves_from(self, original: Book) -> Bool {
+  @change is some(change)
+    and if replay.replay(original) returns before {
+      are_moves(@moved, original.lines, before.wickets, @replayed.wickets, change)
+    } else {
+      are_moves(@moved, original.lines, [], @replayed.wickets, change)
+    }
 }
 
 // A book that would be refused has no replay to go by, though a change may yet mend it.
@@ -138,14 +157,13 @@ fn moved_wickets(
   typed: [Line],
   before: [Wicket],
   after: [Wicket],
-  changed: Changed?,
+  change: Change,
 ) -> List<MovedWicket> {
-  claim if replay.is_in_order(before) { are_moves(result, typed, before, after, changed) }
+  claim if replay.is_in_order(before) { are_moves(result, typed, before, after, change) }
 
   var moved = List<MovedWicket>()
   for now in after {
-    if who_was_out(typed, before, old_index(changed, now.index)) is some(was)
-        and was != now.batter {
+    if who_was_out(typed, before, change.old_index(now.index)) is some(was) and was != now.batter {
       moved.push(MovedWicket { index: now.index, before: was, after: now.batter })
     }
   }
@@ -173,14 +191,10 @@ spec fn are_moves(
   typed: [Line],
   before: [Wicket],
   after: [Wicket],
-  changed: Changed?,
+  change: Change,
 ) -> Bool {
   every index: Size {
-    was_at = if changed is some(:removed(removed)) {
-      removed.kept.get(index) else -1
-    } else {
-      index
-    }
+    was_at = if change is :removed(removed) { removed.kept.get(index) else -1 } else { index }
 
     every was: Text {
       every now: Text {

@@ -362,14 +362,14 @@ fn check_removal(given: [Row], index: Int) {
 }
 
 // `expected` is none if the change has to be refused.
-fn check_change(before: Modeled, change: Change, heading: Str, expected: Modeled?) {
+fn check_change(before: Modeled, request: Request, heading: Str, expected: Modeled?) {
   original = books.parse(before.text)
   after = expected else {
-    expect Revision(original, change) fails books.Problem { .. }
+    expect Revision(original, request) fails books.Problem { .. }
     return
   }
 
-  revised = Revision(original, change)
+  revised = Revision(original, request)
   (rewrites, contradictions) = model_report(before, after)
   expect revised.replayed.book.typed() == after.text
   expect books.parse(after.text) == revised.replayed.book
@@ -516,8 +516,8 @@ test "whatever a deleted line says, it's quoted as it was typed" (how: Text, rem
     == "Removed line 2: w, with its out line\n  {delivery}\n  {out_line}\nA 0 + B 0 + extras 0 = 0/0\n"
 }
 
-fn moves(lines: Str, change: Change) -> Text {
-  revised = Revision(books.parse("batters: A, B, C, D\n{lines}"), change)
+fn moves(lines: Str, request: Request) -> Text {
+  revised = Revision(books.parse("batters: A, B, C, D\n{lines}"), request)
   revised.moved.map(wicket => "{wicket.before} -> {wicket.after}").join(", ")
 }
 
@@ -537,8 +537,8 @@ test "who was out is the out line's name, or else a W's batter, or else the earl
     ("? C W ?\nout: D!", ""),
     ("? C dead+W ?", "C -> A"),
   )
-  change = each(Change.remove(:line(2)), :correct(Correction("line:2", "2")))
-  expect moves("? ? 1 ?\n{wicket}", change) == moved
+  request = each(Request.remove(:line(2)), :correct(Correction("line:2", "2")))
+  expect moves("? ? 1 ?\n{wicket}", request) == moved
 }
 
 test "if the earlier replay would be refused, just the wickets with no name are left out" {

@@ -1,9 +1,12 @@
 // Replaces the result of the delivery that the scorer means.
 import ./book { Book, Delivery, Line, Problem }
-import ./cell { Cell }
+import ./cell { Cell, keeps_gap }
+import ./laws
 import ./layout { cell_text }
+import ./out_lines
 import ./outcome { Outcome }
 import ./places { Place }
+import ./replay { keeps_certain }
 
 pub type Correction {
   pub readonly place: Place,
@@ -59,4 +62,43 @@ pub spec fn Correction.applies_to(self, lines: [Line], index: Int) -> Bool {
   places.names_only(@place, lines, index)
     and lines[index].entry is :delivery(delivery)
     and not delivery.result.is_certain
+}
+
+// Whether `after` has the correction's result in place of one that wasn't certain, and still has
+// the layout, the comment and all that was certain in `before`.
+pub spec fn is_corrected(before: Line, after: Line, correction: Correction) -> Bool {
+  after.indent == before.indent
+    and after.comment == before.comment
+    and before.entry is :delivery(was)
+    and after.entry is :delivery(now)
+    and not was.result.is_certain
+    and now.result.text == correction.result.text
+    and now.result.is_certain == correction.result.is_certain
+    and keeps_gap(was.result, now.result)
+    and now.outcome == correction.outcome
+    and keeps_certain(was.ball, now.ball)
+    and keeps_certain(was.batter, now.batter)
+    and keeps_certain(was.score, now.score)
+}
+
+// A correction can't change which delivery an out line belongs to, or any name.
+pub proof fn only_results_differ(before: [Line], after: [Line]) {
+  require before.size == after.size
+  require every at, line in before {
+    line == after[at]
+      or (line.entry is :delivery(was)
+        and after[at].entry is :delivery(now)
+        and now.batter == was.batter)
+  }
+
+  claim laws.has_misfit(before, after.map(laws.outcome_on))
+    == laws.has_misfit(after, after.map(laws.outcome_on))
+
+  prove every at in 0..=before.size {
+    laws.seen_out(before[at..]) == laws.seen_out(after[at..])
+      and before[..at].find_last_where(laws.is_delivery_or_out_line)
+        == after[..at].find_last_where(laws.is_delivery_or_out_line)
+  } by {
+    out_lines.same_seen_out(before, after, at)
+  }
 }

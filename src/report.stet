@@ -3,8 +3,9 @@ import ./book { Line }
 import ./card { Batting, Card }
 import ./laws
 import ./layout { line_text }
+import ./moves { MovedWicket }
 import ./replay { Difference, Replay }
-import ./revision { Change, MovedWicket, Revision }
+import ./revision { Change, Revision }
 
 pub fn has_contradictions(replayed: Replay) -> Bool {
   claim result == laws.is_contradicted(replayed.book)
@@ -60,8 +61,8 @@ fn describe_rewrites(replayed: Replay) -> Text {
 }
 
 fn describe_moves(moved: [MovedWicket]) -> Text {
-  moves = moved.map(wicket => "  line {wicket.index + 1}: {wicket.before} -> {wicket.after}\n")
-  section("Wickets moved", moves.join(""))
+  lines = moved.map(wicket => "  line {wicket.index + 1}: {wicket.before} -> {wicket.after}\n")
+  section("Wickets moved", lines.join(""))
 }
 
 pub fn describe_contradictions(replayed: Replay) -> Text {

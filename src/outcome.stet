@@ -41,7 +41,7 @@ pub fn Outcome.wicket(self) -> Departure? {
 }
 
 // A result has at most one part of each kind.
-type PartKind = call | runs | penalty | crossing | departure
+type PartKind = call | runs | penalty | crossing | departure | dead
 
 // Reads a result, whose parts are joined by `+`. Returns none if it isn't one, or if its parts
 // can't all happen on one ball.
@@ -63,18 +63,17 @@ pub fn parse(notation: Str) -> Outcome? {
   for part in lowered.split('+') {
     invariant if every part in _rest.remaining() { is_notation(part) } { is_notation(lowered) }
     invariant laws.is_dead(notation)
-      == (outcome.call == :between_balls or any part in _rest.remaining() { part == "dead" })
-    invariant outcome.call == :legal or kinds.has(:call)
+      == (kinds.has(:dead) or any part in _rest.remaining() { part == "dead" })
+    invariant outcome.call != :between_balls and (outcome.call != :legal) == kinds.has(:call)
     invariant kinds.has(:runs) or (outcome.off_bat == 0 and outcome.byes == 0)
     invariant kinds.has(:crossing) or not outcome.crossed
-    invariant outcome.call != :between_balls
-      or (outcome.has_no_running() and kinds.has(:runs) and kinds.has(:crossing))
     invariant outcome.departure is none or kinds.has(:departure)
     invariant (every part in lowered.bytes.parts('+') { laws.is_penalty_or_retirement(part) })
-      == (not outcome.needs_a_ball(kinds)
+      == (outcome.is_between_balls(kinds)
+        and not kinds.has(:dead)
         and every part in _rest.remaining() { laws.is_penalty_or_retirement(part) })
     invariant (every part in lowered.bytes.parts('+') { not laws.is_illegal_call(part) })
-      == (outcome.call is :legal | :between_balls
+      == (outcome.call == :legal
         and every part in _rest.remaining() { not laws.is_illegal_call(part) })
 
     taken = try outcome.add_part(part)
@@ -82,19 +81,21 @@ pub fn parse(notation: Str) -> Outcome? {
     kinds.extend(taken)
   }
 
-  // `dead` is only for a wicket.
-  if outcome.call == :between_balls and outcome.wicket() is none { return none }
-  if not outcome.needs_a_ball(kinds) { outcome.call = :between_balls }
+  if outcome.is_between_balls(kinds) {
+    outcome.call = :between_balls
+  } else if kinds.has(:dead) {
+    return none
+  }
+
   outcome
 }
 
-// Without `dead`, only a penalty or a retirement is between balls. This takes the kinds of the
-// parts that were typed, since the `.` in `.+5p` leaves no mark on the outcome.
-fn Outcome.needs_a_ball(self, kinds: Set<PartKind>) -> Bool {
-  kinds.has(:call)
-    or kinds.has(:runs)
-    or kinds.has(:crossing)
-    or (@departure is some(departure) and departure.is_wicket)
+// A result is between balls if none of its parts needs a ball. A call, runs and a crossing always
+// do, and a wicket does unless it has `dead`, which is for nothing else. This takes the kinds of
+// the parts that were typed, since the `.` in `.+5p` leaves no mark on the outcome.
+fn Outcome.is_between_balls(self, kinds: Set<PartKind>) -> Bool {
+  not (kinds.has(:call) or kinds.has(:runs) or kinds.has(:crossing))
+    and kinds.has(:dead) == (@wicket() is not none)
 }
 
 // Returns the kinds that the part takes up, or none if it isn't a part.
@@ -139,11 +140,7 @@ fn Outcome.add_part(edit self, part: Str) -> List<PartKind>? {
       @crossed = true
       [:crossing]
     }
-    (none, "dead") => {
-      // Nothing was bowled, so nobody ran.
-      @call = :between_balls
-      [:call, :runs, :crossing]
-    }
+    (none, "dead") => [:dead]
     else => none
   }
 }

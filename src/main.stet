@@ -31,8 +31,9 @@ const exit_refused: u8 = 2
 const exit_report_lost: u8 = 3
 
 // There's no other way to a file, so the claims on these functions cover every command.
-claim never uses files except [revise_file]
-claim never uses revise_file except [run, print_card]
+claim never uses files except [revise_file, revise_without_saving]
+claim never uses revise_file except [run]
+claim never uses revise_without_saving except [revise_file, print_card]
 
 fn main() -> u8 {
   // The command that was typed is carried out once, and its exit code is the program's.
@@ -105,32 +106,17 @@ fn run(file: cli.File, request: Request, is_dry_run: Bool) -> u8 {
       }
   }
 
-  revised = revise_file(file.path(), request, is_dry_run) catch e {
-    return match e {
-      io.Error(error) => report_error(exit_refused, "{error.unquoted()}")
-      Problem(problem) => report_error(exit_refused, locate(problem, file.text()))
-    }
-  }
-
-  ending = if is_dry_run { "Dry run: the file wasn't changed.\n" } else { "" }
-  exit_code = print_report(report.describe(revised) + ending, revised.replayed)
-
-  // The report may have had the only copy of the lines that were deleted.
-  if exit_code == exit_report_lost and revised.change is some(change) and change is :removed(_) {
-    io.print_error(report.describe_change(change).trim_suffix("\n"))
-  }
-
-  exit_code
+  or_refuse(file, () => print_report(revise_file(file.path(), request, is_dry_run), is_dry_run))
 }
 
 fn print_card(file: cli.File) -> u8 {
   claim io.update never called
-  claim revise_file.calls.size == 1
-  claim before revise_file(path, given, _) { path == file.path() and given is :replay }
-  claim if revise_file failed _ { result == 2 }
+  claim revise_without_saving.calls.size == 1
+  claim before revise_without_saving(path, given) { path == file.path() and given is :replay }
+  claim if revise_without_saving failed _ { result == 2 }
 
   // If the replay has a card, that's what's printed, and the exit code is as for a replay.
-  claim every revise_file returned revised {
+  claim every revise_without_saving returned revised {
     if Card(revised.replayed) returns scorecard {
       if io.write_stdout failed _ {
         result == 3
@@ -144,31 +130,52 @@ fn print_card(file: cli.File) -> u8 {
     }
   }
 
-  Revision { replayed, .. } = revise_file(file.path(), :replay, is_dry_run: true) catch e {
-    return match e {
+  or_refuse(file, () => {
+    // A card has the replay's figures, even where the file's differ.
+    Revision { replayed, .. } = revise_without_saving(file.path(), :replay)
+    text = report.describe_card(Card(replayed)) + report.describe_contradictions(replayed)
+    io.write_stdout(text) catch e { return report_lost(e) }
+    exit_code_for(replayed)
+  })
+}
+
+// Returns the command's exit code, or else says why the file or its book couldn't be used.
+fn or_refuse(file: cli.File, command: fn() -> u8 fails io.Error | Problem) -> u8 {
+  command() catch e {
+    match e {
       io.Error(error) => report_error(exit_refused, "{error.unquoted()}")
       Problem(problem) => report_error(exit_refused, locate(problem, file.text()))
     }
   }
-
-  scorecard = Card(replayed) catch problem {
-    return report_error(exit_refused, locate(problem, file.text()))
-  }
-
-  print_report(report.describe_card(scorecard) + report.describe_contradictions(replayed), replayed)
 }
 
 // Returns the exit code.
-fn print_report(text: Str, replayed: Replay) -> u8 {
+fn print_report(revised: Revision, is_dry_run: Bool) -> u8 {
   claim if io.write_stdout failed _ {
     result == 3
   } else {
-    io.printed() == text and result == if laws.is_contradicted(replayed.book) { 1 } else { 0 }
+    io.printed() is some(printed)
+      and printed.starts_with(report.describe(revised))
+      and result == if laws.is_contradicted(revised.replayed.book) { 1 } else { 0 }
   }
 
-  io.write_stdout(text) catch e {
-    return report_error(exit_report_lost, "the replay finished, but its report was lost: {e}")
+  ending = if is_dry_run { "Dry run: the file wasn't changed.\n" } else { "" }
+  io.write_stdout(report.describe(revised) + ending) catch e {
+    exit_code = report_lost(e)
+
+    // The report may have had the only copy of the lines that were deleted.
+    if revised.change is some(change) and change is :removed(_) {
+      io.print_error(report.describe_change(change).trim_suffix("\n"))
+    }
+
+    return exit_code
   }
+
+  exit_code_for(revised.replayed)
+}
+
+fn exit_code_for(replayed: Replay) -> u8 {
+  claim result == if laws.is_contradicted(replayed.book) { 1 } else { 0 }
 
   if report.has_contradictions(replayed) { exit_contradicted } else { 0 }
 }
@@ -195,7 +202,7 @@ fn revise_file(path: Path, request: Request, is_dry_run: Bool) -> Revision {
   // It has no reason of its own to refuse.
   claim if fails { io.read failed _ or io.update failed _ or revise failed _ }
 
-  if is_dry_run { return revise(io.read(path), request) }
+  if is_dry_run { return revise_without_saving(path, request) }
 
   // Two runs on one file take turns here, so neither loses the other's work.
   var saved: Revision? = none
@@ -215,6 +222,19 @@ fn revise_file(path: Path, request: Request, is_dry_run: Bool) -> Revision {
   })
 
   saved else panic("an update that succeeds has called its function")
+}
+
+fn revise_without_saving(path: Path, request: Request) -> Revision {
+  claim never uses files except [files.read]
+  claim if succeeds {
+    any io.read(source, _) returned held {
+      source == path and identical(result, revise(held, request))
+    }
+  }
+
+  claim if fails { io.read failed _ or revise failed _ }
+
+  revise(io.read(path), request)
 }
 
 fn revise(contents: [u8], request: Request) -> Revision {
@@ -241,6 +261,10 @@ fn revise(contents: [u8], request: Request) -> Revision {
 fn locate(problem: Problem, file_name: Str) -> Text {
   place = if problem.line_number is some(number) { "{file_name}:{number}" } else { "{file_name}" }
   "{place}: {problem.message}"
+}
+
+fn report_lost(error: io.Error) -> u8 {
+  report_error(exit_report_lost, "the replay finished, but its report was lost: {error}")
 }
 
 fn report_error(exit_code: u8, message: Str) -> u8 {

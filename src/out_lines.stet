@@ -21,7 +21,8 @@ pub fn check_has_wicket(above: [Line]) {
   fail Problem { line_number: above.size + 1, message }
 }
 
-// The out line of the delivery at this index, with its own index.
+// The out line of the delivery at this index, with its own index. Given an out line's index, it
+// finds any further one for the same delivery.
 pub fn find(lines: [Line], index: Size) -> (Size, Dismissal)? {
   at = index + 1 + try lines[index + 1..].find_where(is_delivery_or_out_line)
   :dismissal(dismissal) = lines[at].entry else return none

@@ -1,7 +1,9 @@
 // Takes the delivery that the scorer means out of a book, with any out line that belongs to it.
 import ./book { Book, Delivery, Line, Problem }
 import ./cell { Cell }
+import ./columns
 import ./laws
+import ./out_lines
 import ./places { Place }
 
 // What a removal did. `index` is where the delivery was, and `result` is as it was typed. `deleted`
@@ -24,21 +26,26 @@ pub fn remove(edit scorebook: Book, place: Place) -> Removed {
   index = places.find(lines, place)
   :delivery(delivery) = lines[index].entry else panic("find returns a delivery")
 
-  // A second out line goes too. If it stayed, it would pass to the delivery above.
-  var kept = List<Size>(), deleted = List<Line>(), is_in_delivery = false
+  var kept = List<Size>(), deleted = List<Line>()
+  var next_deleted: Size? = index
   for at, line in lines {
     invariant kept == laws.staying(lines, index, at)
     invariant deleted == laws.going(lines, index, at)
-    invariant is_in_delivery
-      == (index < at and every later in index + 1..at { not laws.is_delivery(lines[later]) })
+    invariant if next_deleted is some(next) { at <= next and laws.belongs_to(lines, next, index) }
+    invariant every later in at..(next_deleted else lines.size) {
+      not laws.belongs_to(lines, later, index)
+    }
+
     invariant every above in 0..at {
       not (laws.belongs_to(lines, above, index) and laws.has_certain(lines[above]))
     }
 
-    if line.entry is :delivery(_) { is_in_delivery = at == index }
-    if is_in_delivery and line.entry is :delivery(_) | :dismissal(_) {
+    if at == next_deleted {
       check_nothing_is_certain(line, at + 1)
       deleted.push(line)
+
+      // A second out line goes too. If it stayed, it would pass to the delivery above.
+      next_deleted = out_lines.find(lines, at).map(((found, _)) => found)
     } else {
       kept.push(at)
     }
@@ -54,12 +61,13 @@ pub fn remove(edit scorebook: Book, place: Place) -> Removed {
 fn check_nothing_is_certain(line: Line, line_number: Int) {
   match line.entry {
     :delivery(Delivery { ball, batter, result, score, .. }) => {
-      check_not_certain(ball, "ball", line_number)
-      check_not_certain(batter, "batter", line_number)
-      check_not_certain(result, "result", line_number)
-      check_not_certain(score, "score", line_number)
+      check_not_certain(ball, columns.ball, line_number)
+      check_not_certain(batter, columns.batter, line_number)
+      check_not_certain(result, columns.result, line_number)
+      check_not_certain(score, columns.score, line_number)
     }
-    :dismissal(dismissal) => check_not_certain(dismissal.batter, "dismissed batter", line_number)
+    :dismissal(dismissal) =>
+      check_not_certain(dismissal.batter, columns.dismissed_batter, line_number)
     :tally(_) | :verbatim(_) => panic("only deliveries and out lines are removed")
   }
 }

@@ -3,6 +3,7 @@ part replay_spelling
 
 import ./book { Book, Delivery, Dismissal, Line, Problem, Tally }
 import ./cell { Cell, keeps_gap }
+import ./columns
 import ./innings { BattingOrder, Innings }
 import ./laws { Figure, cells, figures, positions_after, runs_scored }
 import ./out_lines
@@ -186,14 +187,14 @@ fn replay_delivery(
 
   var differences = List<Difference>()
   var ball = innings.over.next_ball()
-  reconcile(edit delivery.ball, "ball", ball, edit differences)
+  reconcile(edit delivery.ball, columns.ball, ball, edit differences)
   if delivery.ball.is_certain {
     innings.settle_over(delivery.ball.text)
     ball = innings.over.next_ball()
   }
 
   if delivery.batter.is_certain {
-    reconcile(edit delivery.batter, "batter", innings.striker, edit differences)
+    reconcile(edit delivery.batter, columns.batter, innings.striker, edit differences)
     innings.give_strike(delivery.batter.text)
   }
 
@@ -202,11 +203,11 @@ fn replay_delivery(
 
   // A derived name comes after the trades, since either of them can change who faces the ball.
   if not delivery.batter.is_certain {
-    reconcile(edit delivery.batter, "batter", innings.striker, edit differences)
+    reconcile(edit delivery.batter, columns.batter, innings.striker, edit differences)
   }
 
   innings.play(delivery.outcome)
-  reconcile(edit delivery.score, "score", innings.score(), edit differences)
+  reconcile(edit delivery.score, columns.score, innings.score(), edit differences)
   if due_out is some(expected) {
     wickets.push(Wicket {
       index,
@@ -223,15 +224,15 @@ fn replay_delivery(
 fn replay_dismissal(wickets: [Wicket], edit dismissal: Dismissal) -> List<Difference> {
   wicket = wickets.last() else panic("an out line follows a wicket")
   var differences = List<Difference>()
-  reconcile(edit dismissal.batter, "dismissed batter", wicket.expected, edit differences)
+  reconcile(edit dismissal.batter, columns.dismissed_batter, wicket.expected, edit differences)
   differences
 }
 
 fn replay_tally(innings: Innings, edit tally: Tally) -> List<Difference> {
   (column, figure) = match tally.subject {
-    :batter(name) => ("{name}'s runs", "{innings.runs_of(name)}")
-    :extras => ("extras", "{innings.extras}")
-    :team => ("total", innings.score())
+    :batter(name) => (columns.runs_of(name), "{innings.runs_of(name)}")
+    :extras => (columns.extras, "{innings.extras}")
+    :team => (columns.total, innings.score())
   }
 
   var differences = List<Difference>()

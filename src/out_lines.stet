@@ -1,5 +1,5 @@
 // Pairs each out line with its delivery, and refuses one that doesn't fit.
-import ./book { Dismissal, Line, Problem }
+import ./book { Delivery, Dismissal, Line, Problem }
 import ./laws
 
 // Refuses an out line below these lines, unless it's the first for a delivery that has a wicket.
@@ -21,6 +21,24 @@ pub fn check_has_wicket(above: [Line]) {
   fail Problem { line_number: above.size + 1, message }
 }
 
+// Refuses the out line of the delivery at this index, if the batter who was seen dismissed can't
+// fit with the one who was seen to face the ball.
+pub fn check_names_fit(lines: [Line], index: Size) {
+  require index < lines.size
+  claim fails
+    == laws.clashes(lines[index], laws.outcome_on(lines[index]), laws.seen_out(lines[index + 1..]))
+
+  proof seen_out_is_on_the_next(lines[index + 1..])
+  :delivery(Delivery { batter: faced, outcome, .. }) = lines[index].entry else return
+  wicket = outcome.wicket() else return
+  (at, Dismissal { batter, .. }) = find(lines, index) else return
+  if faced.is_certain and batter.is_certain and (faced.text == batter.text) != wicket.is_striker {
+    message = "you saw {faced.text} face the ball, so {batter.text} can't be out by its "
+      + if wicket.is_striker { "W" } else { "Wn" }
+    fail Problem { line_number: at + 1, message }
+  }
+}
+
 // The out line of the delivery at this index, with its own index. Given an out line's index, it
 // finds any further one for the same delivery.
 pub fn find(lines: [Line], index: Size) -> (Size, Dismissal)? {
@@ -29,30 +47,20 @@ pub fn find(lines: [Line], index: Size) -> (Size, Dismissal)? {
   (at, dismissal)
 }
 
-// The certain name on the out line of the delivery at this index, if it has a wicket. The out line
-// is refused if it can't fit with the batter who was seen to face the ball.
+// The certain name on the out line of the delivery at this index, if it has a wicket.
 pub fn seen_out(lines: [Line], index: Size) -> Text? {
   require index < lines.size
-  spec seen = laws.seen_out(lines[index + 1..])
-  claim fails == laws.clashes(lines[index], laws.outcome_on(lines[index]), seen)
-  claim if succeeds {
-    if laws.takes_wicket(lines[index]) { result == seen } else { result is none }
+  claim if laws.takes_wicket(lines[index]) {
+    result == laws.seen_out(lines[index + 1..])
+  } else {
+    result is none
   }
 
   proof seen_out_is_on_the_next(lines[index + 1..])
   :delivery(delivery) = lines[index].entry else return none
-  wicket = try delivery.outcome.wicket()
-  (at, Dismissal { batter, .. }) = try find(lines, index)
-  if not batter.is_certain { return none }
-
-  faced = delivery.batter
-  if faced.is_certain and (faced.text == batter.text) != wicket.is_striker {
-    message = "you saw {faced.text} face the ball, so {batter.text} can't be out by its "
-      + if wicket.is_striker { "W" } else { "Wn" }
-    fail Problem { line_number: at + 1, message }
-  }
-
-  batter.text
+  if delivery.outcome.wicket() is none { return none }
+  (_, Dismissal { batter, .. }) = try find(lines, index)
+  if batter.is_certain { batter.text } else { none }
 }
 
 fn is_delivery_or_out_line(line: Line) -> Bool { line.entry is :delivery(_) | :dismissal(_) }

@@ -94,6 +94,7 @@ pub fn replay(original: Book) -> Replay {
 
     if replayed.innings.is_all_out and line.entry is :delivery(_) { fail after_all_out(index + 1) }
     if line.entry is :dismissal(_) { out_lines.check_has_wicket(original.lines[..index]) }
+    out_lines.check_names_fit(original.lines, index)
     replayed.add_line(line, out_lines.seen_out(original.lines, index))
   }
 

@@ -86,7 +86,7 @@ pub fn parse(text: Str) -> Book {
     invariant every at, line in lines {
       is_framed(line.indent, entry_text(line.entry), line.comment)
         and if order is some(names) {
-          is_entry(line.entry, names, lines[..at].any(gives_order))
+          is_well_formed_entry(line.entry, names, lines[..at].any(gives_order))
         } else {
           line.entry == :verbatim("")
         }
@@ -170,7 +170,7 @@ fn parse_entry(body: Str, edit order: BattingOrder?) -> Entry {
 
   claim if succeeds and is_plain(body) and (old order is not some(names) or are_names(names)) {
     if order is some(known) {
-      is_entry(result, known, old order is not none)
+      is_well_formed_entry(result, known, old order is not none)
     } else {
       result == :verbatim("")
     }
@@ -179,7 +179,7 @@ fn parse_entry(body: Str, edit order: BattingOrder?) -> Entry {
   claim every entry: Entry {
     every names: BattingOrder {
       if body == entry_text(entry)
-          and is_entry(entry, names, old order is not none)
+          and is_well_formed_entry(entry, names, old order is not none)
           and (old order is none or old order == names)
           and are_names(names) {
         succeeds and result == entry and (order is none or order == names)
@@ -241,9 +241,14 @@ fn is_name(name: Str) -> Bool {
 
 // A name may have spaces in it, so it's whatever is left between the other columns.
 fn parse_delivery(body: Str, order: BattingOrder) -> Delivery {
-  claim if succeeds and is_plain(body) and are_names(order) { is_delivery(result, order) }
+  claim if succeeds and is_plain(body) and are_names(order) {
+    is_well_formed_delivery(result, order)
+  }
+
   claim every written: Delivery {
-    if is_delivery(written, order) and are_names(order) and body == delivery_text(written) {
+    if is_well_formed_delivery(written, order)
+        and are_names(order)
+        and body == delivery_text(written) {
       succeeds and result == written
     }
   } by {
@@ -274,9 +279,14 @@ fn is_out_line(body: Str) -> Bool { body.bytes.starts_with_no_case_ascii(dismiss
 fn parse_dismissal(body: Str, order: BattingOrder) -> Dismissal {
   require is_out_line(body)
   claim if succeeds { dismissal_text(result) == body }
-  claim if succeeds and is_plain(body) and are_names(order) { is_dismissal(result, order) }
+  claim if succeeds and is_plain(body) and are_names(order) {
+    is_well_formed_dismissal(result, order)
+  }
+
   claim every written: Dismissal {
-    if is_dismissal(written, order) and are_names(order) and body == dismissal_text(written) {
+    if is_well_formed_dismissal(written, order)
+        and are_names(order)
+        and body == dismissal_text(written) {
       succeeds and result == written
     }
   } by {
@@ -305,11 +315,11 @@ fn split_out_line(body: Str) -> (Str, Str, Str) {
 
 fn parse_tally(body: Str, order: BattingOrder) -> Tally {
   claim if succeeds and is_plain(body) and body.starts_with(tally_mark) and are_names(order) {
-    is_tally(result, order)
+    is_well_formed_tally(result, order)
   }
 
   claim every written: Tally {
-    if is_tally(written, order) and body == written.label + cell_text(written.figure) {
+    if is_well_formed_tally(written, order) and body == written.label + cell_text(written.figure) {
       succeeds and result == written
     }
   } by {

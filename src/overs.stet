@@ -24,7 +24,7 @@ pub fn Over.next_ball(self) -> Text {
 }
 
 // The overs so far as a card gives them, such as 1.2. One that's running long is already whole.
-pub fn Over.tally(self) -> Text {
+pub fn Over.so_far(self) -> Text {
   if @has_ended() or @bowled >= balls_per_over { "{@number + 1}.0" } else { "{@number}.{@bowled}" }
 }
 

@@ -52,7 +52,9 @@ proof fn last_cell_reads_back(text: Str, rest: [u8], cell: Cell) {
 }
 
 proof fn delivery_splits(body: Str, delivery: Delivery, order: BattingOrder) {
-  require is_delivery(delivery, order), are_names(order), body == delivery_text(delivery)
+  require is_well_formed_delivery(delivery, order),
+    are_names(order),
+    body == delivery_text(delivery)
   claim {
     (ball, after_ball) = split_first_cell(body)
     (before_score, score) = split_last_cell(after_ball)
@@ -74,7 +76,9 @@ proof fn delivery_splits(body: Str, delivery: Delivery, order: BattingOrder) {
 }
 
 proof fn dismissal_splits(body: Str, dismissal: Dismissal, order: BattingOrder) {
-  require is_dismissal(dismissal, order), are_names(order), body == dismissal_text(dismissal)
+  require is_well_formed_dismissal(dismissal, order),
+    are_names(order),
+    body == dismissal_text(dismissal)
   claim {
     (label, name, how) = split_out_line(body)
     label == dismissal.label
@@ -89,7 +93,7 @@ proof fn dismissal_splits(body: Str, dismissal: Dismissal, order: BattingOrder) 
 }
 
 proof fn tally_splits(body: Str, tally: Tally, order: BattingOrder) {
-  require is_tally(tally, order), body == tally.label + cell_text(tally.figure)
+  require is_well_formed_tally(tally, order), body == tally.label + cell_text(tally.figure)
   claim split_last_cell(body).0 == tally.label and split_last_cell(body).1 == tally.figure
 
   last_cell_reads_back(body, tally.label, tally.figure)
@@ -97,7 +101,9 @@ proof fn tally_splits(body: Str, tally: Tally, order: BattingOrder) {
 
 // A delivery, an out line or a total can't be mistaken for any other kind of line.
 proof fn entry_starts_plainly(entry: Entry, order: BattingOrder) {
-  claim if is_entry(entry, order, true) and are_names(order) and entry is not :verbatim(_) {
+  claim if is_well_formed_entry(entry, order, true)
+      and are_names(order)
+      and entry is not :verbatim(_) {
     entry_text(entry).first() is some(first)
       and if entry is :tally(_) {
         first == '='

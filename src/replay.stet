@@ -182,9 +182,9 @@ fn replay_delivery(
 
   // A contradiction is reported just when something certain isn't what the replay has.
   claim result.any(difference => difference.is_certain)
-    == (contradicts(delivery.ball, over.next_ball())
-      or contradicts(delivery.batter, ready.striker)
-      or contradicts(delivery.score, innings.score()))
+    == (is_certain_but_not(delivery.ball, over.next_ball())
+      or is_certain_but_not(delivery.batter, ready.striker)
+      or is_certain_but_not(delivery.score, innings.score()))
 
   var differences = List<Difference>()
   var ball = innings.over.next_ball()
@@ -377,6 +377,6 @@ pub spec fn keeps_certain(before: Cell, after: Cell) -> Bool {
   }
 }
 
-spec fn contradicts(cell: Cell, replayed: [u8]) -> Bool {
+spec fn is_certain_but_not(cell: Cell, replayed: [u8]) -> Bool {
   cell.is_certain and cell.text != replayed
 }

@@ -101,7 +101,7 @@ pub fn describe_card(scorecard: Card) -> Text {
   var text = batters.map(describe_batting).join("")
   text.add("Extras: {extras.total()} (b {extras.byes}, lb {extras.leg_byes}, wd {extras.wides}, ")
   text.add("nb {extras.no_balls}, p {extras.penalties})\n")
-  text.add("Total: {total}/{wickets.size} in {over.tally()} overs\n")
+  text.add("Total: {total}/{wickets.size} in {over.so_far()} overs\n")
   for index, wicket in wickets {
     text.add("Wicket {index + 1}: {wicket.batter}, at {wicket.total} on {wicket.ball}\n")
   }

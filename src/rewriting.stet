@@ -47,7 +47,7 @@ pub proof fn stays_well_formed(before: Book, after: Book) {
 
   prove every at, line in after.lines {
     is_framed(line.indent, entry_text(line.entry), line.comment)
-      and is_entry(line.entry, before.order, before.lines[..at].any(gives_order))
+      and is_well_formed_entry(line.entry, before.order, before.lines[..at].any(gives_order))
       and is_line(line_text(line))
       and (line_text(line).last() == '\n') == (line_text(before.lines[at]).last() == '\n')
   } by {
@@ -88,14 +88,14 @@ proof fn line_stays_well_formed(
 ) {
   require is_rewritten(before, after, order), are_names(order), is_line(line_text(before))
   require is_framed(before.indent, entry_text(before.entry), before.comment)
-  require is_entry(before.entry, order, is_order_known)
+  require is_well_formed_entry(before.entry, order, is_order_known)
   claim is_framed(after.indent, entry_text(after.entry), after.comment)
-  claim is_entry(after.entry, order, is_order_known)
+  claim is_well_formed_entry(after.entry, order, is_order_known)
   claim is_line(line_text(after))
   claim (line_text(after).last() == '\n') == (line_text(before).last() == '\n')
 
   if before.entry is :verbatim(_) { return }
-  prove is_entry(after.entry, order, true)
+  prove is_well_formed_entry(after.entry, order, true)
   entry_starts_plainly(after.entry, order)
   entry_ends_plainly(after.entry, order)
 }
@@ -116,7 +116,7 @@ spec fn last_gap(entry: Entry) -> [u8] {
 }
 
 proof fn entry_ends_plainly(entry: Entry, order: BattingOrder) {
-  require is_entry(entry, order, true), are_names(order), entry is not :verbatim(_)
+  require is_well_formed_entry(entry, order, true), are_names(order), entry is not :verbatim(_)
   claim is_plain(entry_text(entry))
   claim entry_text(entry).last() is some(last) and is_space(last) == (last_gap(entry).size > 0)
 }

@@ -8,7 +8,7 @@ pub spec fn Book.is_well_formed(self) -> Bool {
     and every at, line in @lines {
       is_framed(line.indent, entry_text(line.entry), line.comment)
         and not hides_a_line(line.comment)
-        and is_entry(line.entry, @order, @lines[..at].any(gives_order))
+        and is_well_formed_entry(line.entry, @order, @lines[..at].any(gives_order))
     }
 }
 
@@ -38,12 +38,12 @@ spec fn is_framed(indent: [u8], body: [u8], comment: [u8]) -> Bool {
     }
 }
 
-spec fn is_entry(entry: Entry, order: BattingOrder, is_order_known: Bool) -> Bool {
+spec fn is_well_formed_entry(entry: Entry, order: BattingOrder, is_order_known: Bool) -> Bool {
   match entry {
     :verbatim(text) => text == "" or (not is_order_known and lists(text, order))
-    :delivery(delivery) => is_order_known and is_delivery(delivery, order)
-    :dismissal(dismissal) => is_order_known and is_dismissal(dismissal, order)
-    :tally(tally) => is_order_known and is_tally(tally, order)
+    :delivery(delivery) => is_order_known and is_well_formed_delivery(delivery, order)
+    :dismissal(dismissal) => is_order_known and is_well_formed_dismissal(dismissal, order)
+    :tally(tally) => is_order_known and is_well_formed_tally(tally, order)
   }
 }
 
@@ -64,7 +64,7 @@ spec fn is_name_text(name: [u8]) -> Bool {
     and not is_space(name[name.size - 1])
 }
 
-spec fn is_delivery(delivery: Delivery, order: BattingOrder) -> Bool {
+spec fn is_well_formed_delivery(delivery: Delivery, order: BattingOrder) -> Bool {
   Delivery { ball, batter, result, score, .. } = delivery
   (is_unknown(ball) or is_two_numerals(ball.text, '.'))
     and (is_unknown(batter) or order.has(batter.text))
@@ -78,7 +78,7 @@ spec fn is_delivery(delivery: Delivery, order: BattingOrder) -> Bool {
     and is_gap(score.gap)
 }
 
-spec fn is_dismissal(dismissal: Dismissal, order: BattingOrder) -> Bool {
+spec fn is_well_formed_dismissal(dismissal: Dismissal, order: BattingOrder) -> Bool {
   Dismissal { label, batter, how } = dismissal
   is_out_line(label)
     and is_gap(label.bytes[dismissal_heading.size..])
@@ -89,7 +89,7 @@ spec fn is_dismissal(dismissal: Dismissal, order: BattingOrder) -> Bool {
     and not hides_a_line(how)
 }
 
-spec fn is_tally(tally: Tally, order: BattingOrder) -> Bool {
+spec fn is_well_formed_tally(tally: Tally, order: BattingOrder) -> Bool {
   Tally { label, subject, figure } = tally
   label.bytes.first() == '='
     and is_plain(label)

@@ -82,8 +82,7 @@ pub fn Innings.settle_over(edit self, ball: Str) {
   if @over.has_ended() != had_ended { @swap_batters() }
 }
 
-// Has `batter` trade places with the striker, whether from the other end or from among those who
-// are out. If he was waiting, the striker is next in, and the rest keep their order.
+// Has `batter` trade places with the striker.
 pub fn Innings.give_strike(edit self, batter: Str) {
   claim @striker == batter
   claim if batter == old @non_striker { @non_striker == old @striker }
@@ -91,26 +90,34 @@ pub fn Innings.give_strike(edit self, batter: Str) {
   claim @wickets == old @wickets and @is_all_out == old @is_all_out
   claim @positions() == (old self).positions().facing(batter)
 
-  if batter == @non_striker {
-    @non_striker = @striker
-  } else if @waiting.find_where(name => name == batter) is some(place) {
-    _ = @waiting.remove(place)
-    @waiting.insert(0, @striker)
-  }
-
-  @striker = batter
+  trade(batter, edit @striker, edit @non_striker, edit @waiting)
 }
 
-// Has `batter` trade places with whoever this outcome would dismiss, as `give_strike` does.
+// Has `batter` trade places with whoever this outcome would dismiss.
 pub fn Innings.trade_for_wicket(edit self, batter: Str, outcome: Outcome) {
   claim @runs == old @runs and @extras == old @extras and @over == old @over
   claim @wickets == old @wickets and @is_all_out == old @is_all_out
   claim @positions() == (old self).positions().about_to_lose(batter, outcome)
 
   wicket = outcome.wicket() else return
-  if not wicket.is_striker { @swap_batters() }
-  @give_strike(batter)
-  if not wicket.is_striker { @swap_batters() }
+  if wicket.is_striker {
+    trade(batter, edit @striker, edit @non_striker, edit @waiting)
+  } else {
+    trade(batter, edit @non_striker, edit @striker, edit @waiting)
+  }
+}
+
+// Puts `batter` at this end. Whoever he displaces goes to the other end if he came from there, is
+// next in if he was waiting, and otherwise takes his place among those who are out.
+fn trade(batter: Str, edit this_end: Text, edit other_end: Text, edit waiting: List<Text>) {
+  if batter == other_end {
+    other_end = this_end
+  } else if waiting.find_where(name => name == batter) is some(place) {
+    _ = waiting.remove(place)
+    waiting.insert(0, this_end)
+  }
+
+  this_end = batter
 }
 
 // Bowls one delivery to the striker, or plays out what happened between balls.

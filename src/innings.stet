@@ -84,11 +84,13 @@ pub fn Innings.settle_over(edit self, ball: Str) {
 
 // Has `batter` trade places with the striker.
 pub fn Innings.give_strike(edit self, batter: Str) {
-  claim @striker == batter
-  claim if batter == old @non_striker { @non_striker == old @striker }
   claim @runs == old @runs and @extras == old @extras and @over == old @over
   claim @wickets == old @wickets and @is_all_out == old @is_all_out
   claim @positions() == (old self).positions().facing(batter)
+
+  // The claim above only covers this if `facing` is right. No other claim says, without the laws,
+  // that the striker stays in when it was his partner who faced.
+  claim if batter == old @non_striker { @non_striker == old @striker }
 
   trade(batter, edit @striker, edit @non_striker, edit @waiting)
 }
@@ -142,7 +144,9 @@ pub fn Innings.play(edit self, outcome: Outcome) {
   claim @is_all_out == (laws.is_wicket(outcome) and (old @waiting).is_empty())
   claim @positions() == (old self).positions().after_ball(outcome, (old @over).count())
 
-  // Odd runs, a crossing and the end of an over each swap the batters once.
+  // Odd runs, a crossing and the end of an over each swap the batters once. The claim above only
+  // covers this if `after_ball` is right, and harm.stet's rule for the strike leaves out a ball on
+  // which someone leaves. This follows the batter who stays, without the laws.
   claim {
     swaps = outcome.off_bat
       + outcome.byes

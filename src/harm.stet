@@ -1,5 +1,14 @@
-// What must never happen to the scorer, in her terms and not those of laws.stet. These would fail
-// if the rules there shared a mistake with the code.
+// What must never happen to the scorer. Each rule is worded from her side, and isn't a copy of one
+// in laws.stet, so it can catch a mistake that the laws share with the code.
+//
+// They do borrow some of the laws' terms: what a line or a result is, which over it's in, and where
+// the batters stood. A rule takes those on trust. For instance, `strike_follows_the_runs` asks the
+// laws where an over ended, and it's `an_over_has_six_balls` that checks that.
+//
+// To judge a rule, read its comment, its `require` and its `claim`. The lines after those are only
+// its proof, as is all of harm_lemmas.stet. The rules' own terms are at the end of this file.
+part harm_lemmas
+
 import ./book { Delivery, Line }
 import ./card { Card }
 import ./innings { BattingOrder }
@@ -33,13 +42,6 @@ pub proof fn strike_follows_the_runs(replayed: Replay, typed: [Line], first: Int
   nobody_is_in_two_places(replayed.book.order, lines[..first], none)
 }
 
-// The over that the replay puts this line in, and its place there.
-spec fn number_of(lines: [Line], at: Int) -> (Int, Int) {
-  require 0 <= at < lines.size
-
-  laws.over_for(lines[..at], lines[at]).next()
-}
-
 // An over ends after six legal balls that were really bowled, whatever is written between them,
 // unless a certain number says otherwise. That holds from the top of the book, and again from the
 // start of any over, so one that was miscounted doesn't put the later ones out. This goes by the
@@ -55,46 +57,6 @@ pub proof fn an_over_has_six_balls(replayed: Replay, typed: [Line], over: Int, f
   }
 
   counts_by_sixes(lines, over, from, at)
-}
-
-// The next ball's number, if these lines begin this over and every over has six balls.
-spec fn number_by_sixes(over: Int, lines: [Line]) -> [u8] {
-  balls = lines.count(is_one_of_the_six)
-  laws.spell_ball(over + balls / 6, balls % 6 + 1)
-}
-
-spec fn marks_go_by_sixes(lines: [Line], over: Int, from: Int, to: Int) -> Bool {
-  require 0 <= from <= to < lines.size
-
-  every at in from + 1..=to {
-    if lines[at].entry is :delivery(Delivery { ball, .. }) and ball.is_certain {
-      ball.text == number_by_sixes(over, lines[from..at])
-    }
-  }
-}
-
-proof fn counts_by_sixes(lines: [Line], over: Int, from: Int, to: Int) {
-  require 0 <= from <= to < lines.size, number_of(lines, from) == (over, 1)
-  require marks_go_by_sixes(lines, over, from, to)
-
-  spec balls = lines[from..to].count(is_one_of_the_six)
-  spec count = laws.over_for(lines[..to], lines[to])
-  claim count.next() == (over + balls / 6, balls % 6 + 1)
-  claim count.has_ended() or count.length == 6
-
-  if from == to { return }
-  counts_by_sixes(lines, over, from, to - 1)
-  before = laws.over_after(lines[..to])
-  overs_are_spelled_apart(before.number, before.bowled + 1)
-}
-
-proof fn overs_are_spelled_apart(over: Int, ball: Int) {
-  require over >= 0, ball >= 0
-  claim laws.spell_ball(over, ball) != laws.spell_ball(over + 1, 1)
-}
-
-spec fn is_one_of_the_six(line: Line) -> Bool {
-  line.entry is :delivery(delivery) and laws.counts_toward_six(delivery.result.text)
 }
 
 // A line between balls adds no runs to the score but its penalty, and whoever doesn't leave on it
@@ -162,14 +124,6 @@ pub proof fn the_batter_on_an_out_line_is_out(
 
   out_lines.seen_out_is_on_the_next(lines[wicket.index + 1..])
   due_out_stays(order, lines, wicket.index + 1, at)
-}
-
-proof fn due_out_stays(order: BattingOrder, lines: [Line], from: Int, to: Int) {
-  require 0 <= from <= to <= lines.size
-  require every line in lines[from..to] { line.entry is not :delivery(_) }
-  claim laws.due_out(order, lines[..to]) == laws.due_out(order, lines[..from])
-
-  if from < to { due_out_stays(order, lines, from, to - 1) }
 }
 
 // The batters' runs and the kinds of extras make a card's total, and each wicket is against a
@@ -241,30 +195,6 @@ pub proof fn a_removal_takes_one_delivery(lines: [Line], place: Place, index: In
   keeps_other_lines(lines, place, index, lines.size)
 }
 
-spec fn is_never_removed(line: Line) -> Bool {
-  laws.has_certain(line) or line.entry is :verbatim(_) | :tally(_)
-}
-
-proof fn keeps_other_deliveries(lines: [Line], index: Int, count: Int) {
-  require 0 <= index < lines.size, 0 <= count <= lines.size, laws.is_delivery(lines[index])
-  claim laws.staying(lines, index, count).map(at => lines[at]).filter(laws.is_delivery)
-    == if count <= index {
-      lines[..count].filter(laws.is_delivery)
-    } else {
-      lines[..index].filter(laws.is_delivery) + lines[index + 1..count].filter(laws.is_delivery)
-    }
-
-  if count > 0 { keeps_other_deliveries(lines, index, count - 1) }
-}
-
-proof fn keeps_other_lines(lines: [Line], place: Place, index: Int, count: Int) {
-  require removal.applies_to(place, lines, index), 0 <= count <= lines.size
-  claim laws.staying(lines, index, count).map(at => lines[at]).filter(is_never_removed)
-    == lines[..count].filter(is_never_removed)
-
-  if count > 0 { keeps_other_lines(lines, place, index, count - 1) }
-}
-
 // How a batter was out never passes to another delivery, and isn't lost from one that stays.
 pub proof fn an_out_line_stays_with_its_delivery(lines: [Line], index: Int, at: Int) {
   require 0 <= index < lines.size, laws.is_delivery(lines[index])
@@ -276,45 +206,35 @@ pub proof fn an_out_line_stays_with_its_delivery(lines: [Line], index: Int, at: 
   }
 }
 
-spec fn is_away(positions: Positions, batter: [u8]) -> Bool {
-  batter != positions.striker
-    and batter != positions.non_striker
-    and every name in positions.waiting { name != batter }
+// The over that the replay puts this line in, and its place there.
+spec fn number_of(lines: [Line], at: Int) -> (Int, Int) {
+  require 0 <= at < lines.size
+
+  laws.over_for(lines[..at], lines[at]).next()
 }
 
-proof fn leaves_when_out(order: BattingOrder, lines: [Line], at: Int) {
-  require 0 <= at < lines.size, laws.takes_wicket(lines[at])
-  require lines[..=at].count(laws.takes_wicket) < order.size - 1
-  claim is_away(
-    positions_before(order, lines, at + 1),
-    laws.dismissed(order, lines[..at], lines[at], seen_out(lines[at + 1..])),
-  )
-
-  nobody_is_in_two_places(order, lines[..at], none)
-  each_wicket_takes_one(order, lines[..at], none)
+// The next ball's number, if these lines begin this over and every over has six balls.
+spec fn number_by_sixes(over: Int, lines: [Line]) -> [u8] {
+  balls = lines.count(is_one_of_the_six)
+  laws.spell_ball(over + balls / 6, balls % 6 + 1)
 }
 
-proof fn each_wicket_takes_one(order: BattingOrder, lines: [Line], seen: [u8]?) {
-  claim positions_after(order, lines, seen).waiting.size
-    == max(order.size - 2 - lines.count(laws.takes_wicket), 0)
+spec fn marks_go_by_sixes(lines: [Line], over: Int, from: Int, to: Int) -> Bool {
+  require 0 <= from <= to < lines.size
 
-  last = lines.last() else return
-  each_wicket_takes_one(order, lines[..lines.size - 1], seen)
-  each_wicket_takes_one(order, lines[..lines.size - 1], laws.seen_on(last))
-}
-
-proof fn stays_away(order: BattingOrder, lines: [Line], batter: [u8], from: Int, to: Int) {
-  require 0 <= from <= to <= lines.size, is_away(positions_before(order, lines, from), batter)
-  require every at in from..to {
-    if lines[at].entry is :delivery(delivery) {
-      (not delivery.batter.is_certain or delivery.batter.text != batter)
-        and seen_out(lines[at + 1..]) != batter
+  every at in from + 1..=to {
+    if lines[at].entry is :delivery(Delivery { ball, .. }) and ball.is_certain {
+      ball.text == number_by_sixes(over, lines[from..at])
     }
   }
+}
 
-  claim is_away(positions_before(order, lines, to), batter)
+spec fn is_one_of_the_six(line: Line) -> Bool {
+  line.entry is :delivery(delivery) and laws.counts_toward_six(delivery.result.text)
+}
 
-  if from < to { stays_away(order, lines, batter, from, to - 1) }
+spec fn is_never_removed(line: Line) -> Bool {
+  laws.has_certain(line) or line.entry is :verbatim(_) | :tally(_)
 }
 
 pub spec fn only_sees_team(order: BattingOrder, lines: [Line]) -> Bool {
@@ -324,71 +244,4 @@ pub spec fn only_sees_team(order: BattingOrder, lines: [Line]) -> Bool {
         or order.has(batter.text))
       and (laws.seen_on(line) is not some(name) or order.has(name))
   }
-}
-
-proof fn nobody_moves_between_deliveries(order: BattingOrder, lines: [Line], from: Int, to: Int) {
-  require 0 <= from <= to <= lines.size
-  require every line in lines[from..to] { line.entry is not :delivery(_) }
-  claim positions_before(order, lines, to) == positions_before(order, lines, from)
-  claim laws.over_after(lines[..to]) == laws.over_after(lines[..from])
-
-  if from < to { nobody_moves_between_deliveries(order, lines, from, to - 1) }
-}
-
-spec fn are_apart(positions: Positions) -> Bool {
-  Positions { striker, non_striker, waiting } = positions
-  striker != non_striker and every at, name in waiting {
-    name != striker and name != non_striker and every earlier in 0..at { waiting[earlier] != name }
-  }
-}
-
-proof fn nobody_is_in_two_places(order: BattingOrder, lines: [Line], seen: [u8]?) {
-  claim are_apart(positions_after(order, lines, seen))
-
-  last = lines.last() else return
-  nobody_is_in_two_places(order, lines[..lines.size - 1], seen)
-  nobody_is_in_two_places(order, lines[..lines.size - 1], laws.seen_on(last))
-}
-
-proof fn only_team_is_seen_out(order: BattingOrder, below: [Line]) {
-  require only_sees_team(order, below)
-  claim if seen_out(below) is some(name) { order.has(name) }
-
-  if below.size > 0 { only_team_is_seen_out(order, below[1..]) }
-}
-
-pub proof fn only_team_is_due_out(order: BattingOrder, lines: [Line]) {
-  require only_sees_team(order, lines), lines.any(laws.takes_wicket)
-  claim order.has(laws.due_out(order, lines))
-
-  above = lines[..lines.size - 1]
-  only_team_bats(order, above, none)
-  if not laws.takes_wicket(lines[above.size]) { only_team_is_due_out(order, above) }
-}
-
-proof fn only_team_bats(order: BattingOrder, lines: [Line], seen: [u8]?) {
-  require only_sees_team(order, lines), seen is not some(name) or order.has(name)
-  claim {
-    Positions { striker, non_striker, waiting } = positions_after(order, lines, seen)
-    order.has(striker) and order.has(non_striker) and every name in waiting { order.has(name) }
-  }
-
-  last = lines.last() else return
-  only_team_bats(order, lines[..lines.size - 1], seen)
-  only_team_bats(order, lines[..lines.size - 1], laws.seen_on(last))
-}
-
-proof fn runs_add_up(order: BattingOrder, lines: [Line]) {
-  require every line in lines {
-    if line.entry is :delivery(delivery) { order.has(delivery.batter.text) }
-  }
-
-  claim order.sum(name => laws.runs_of(lines, name)) + lines.sum(laws.extras_on)
-    == lines.sum(laws.runs_scored)
-
-  last = lines.last() else return
-  above = lines[..lines.size - 1]
-  runs_add_up(order, above)
-
-  prove order.sum(name => laws.credit(last, name)) + laws.extras_on(last) == laws.runs_scored(last)
 }

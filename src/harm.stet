@@ -43,13 +43,14 @@ pub proof fn strike_follows_the_runs(replayed: Replay, typed: [Line], first: Int
 }
 
 // An over ends after six legal balls that were really bowled, whatever is written between them,
-// unless a certain number says otherwise. That holds from the top of the book, and again from the
-// start of any over, so one that was miscounted doesn't put the later ones out. This goes by the
-// results as she typed them, and not by what the program took them for.
+// unless a certain number moves its end. Any other, such as `1.5!` for 1.3, makes no difference.
+// That holds from the top of the book, and again from the start of any over, so one that was
+// miscounted doesn't put the later ones out. This goes by the results as she typed them, and not by
+// what the program took them for.
 pub proof fn an_over_has_six_balls(replayed: Replay, typed: [Line], over: Int, from: Int, at: Int) {
   require replayed.follows_laws(typed), 0 <= from <= at < typed.size
   require (from == 0 and over == 0) or number_of(replayed.book.lines, from) == (over, 1)
-  require marks_go_by_sixes(replayed.book.lines, over, from, at)
+  require no_end_is_moved(replayed.book.lines, over, from, at)
 
   spec lines = replayed.book.lines
   claim if lines[at].entry is :delivery(Delivery { ball, .. }) and not ball.is_certain {
@@ -219,13 +220,32 @@ spec fn number_by_sixes(over: Int, lines: [Line]) -> [u8] {
   laws.spell_ball(over + balls / 6, balls % 6 + 1)
 }
 
-spec fn marks_go_by_sixes(lines: [Line], over: Int, from: Int, to: Int) -> Bool {
+spec fn no_end_is_moved(lines: [Line], over: Int, from: Int, to: Int) -> Bool {
   require 0 <= from <= to < lines.size
 
   every at in from + 1..=to {
     if lines[at].entry is :delivery(Delivery { ball, .. }) and ball.is_certain {
-      ball.text == number_by_sixes(over, lines[from..at])
+      ball.text != number_that_moves_an_end(lines, over, from, at)
     }
+  }
+}
+
+// The one number that would move an over's end if it were certain at `at`, given that this over
+// began at `from` and no end has been moved since. Partway through an over, it's the next one's
+// first. Between overs, it's one past the last one's final ball.
+spec fn number_that_moves_an_end(lines: [Line], over: Int, from: Int, at: Int) -> [u8]? {
+  require 0 <= from <= at < lines.size
+
+  balls = lines[from..at].count(is_one_of_the_six)
+  if balls % 6 > 0 {
+    laws.spell_ball(over + balls / 6 + 1, 1)
+  } else if balls > 0 {
+    laws.spell_ball(over + balls / 6 - 1, 7)
+  } else if over > 0 {
+    // The over before `from` may itself have been miscounted.
+    laws.spell_ball(over - 1, laws.over_for(lines[..from], lines[from]).bowled + 1)
+  } else {
+    none
   }
 }
 

@@ -3,22 +3,21 @@ part of harm
 
 proof fn counts_by_sixes(lines: [Line], over: Int, from: Int, to: Int) {
   require 0 <= from <= to < lines.size, number_of(lines, from) == (over, 1)
-  require marks_go_by_sixes(lines, over, from, to)
+  require no_end_is_moved(lines, over, from, to)
 
   spec balls = lines[from..to].count(is_one_of_the_six)
   spec count = laws.over_for(lines[..to], lines[to])
   claim count.next() == (over + balls / 6, balls % 6 + 1)
+  claim if balls == 0 {
+    count == laws.over_for(lines[..from], lines[from])
+  } else {
+    count.length == 6 and count.bowled > 0
+  }
+
   claim count.has_ended() or count.length == 6
 
   if from == to { return }
   counts_by_sixes(lines, over, from, to - 1)
-  before = laws.over_after(lines[..to])
-  overs_are_spelled_apart(before.number, before.bowled + 1)
-}
-
-proof fn overs_are_spelled_apart(over: Int, ball: Int) {
-  require over >= 0, ball >= 0
-  claim laws.spell_ball(over, ball) != laws.spell_ball(over + 1, 1)
 }
 
 proof fn due_out_stays(order: BattingOrder, lines: [Line], from: Int, to: Int) {

@@ -1,11 +1,10 @@
+import ./helpers { refusal_of }
+
 const untidy = "\u{feff}# Away, 12 June\r\n\r\n Batters: J Smith ,Zoë # won the toss\r\n"
   + "0.1\tJ Smith!\t4\t4/0#four # and more!\r\n   ? ? WD! ?  \n  \n=J Smith  4! \n"
   + " OUT:\tZoë! , c  Patel, b Jones! #a skier\r\nout:?\n0.2!  Zoë  .  5/0!  # no break"
 
-fn refusal(text: Str) -> Text {
-  _ = parse(text) catch problem { return "{problem.line_number else 0}: {problem.message}" }
-  "accepted"
-}
+fn refusal(text: Str) -> Text { refusal_of(() => parse(text)) }
 
 test "a book is written back exactly as it was typed" { expect parse(untidy).typed() == untidy }
 

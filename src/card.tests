@@ -1,16 +1,9 @@
 import ./book as books
+import ./helpers { refusal_of, short_book }
 import ./report
 
-// The card for lines such as "1 / Ben! W / out: ?", with a team of four.
 fn card_for(short_lines: Str) -> List<Text> {
-  lines = short_lines.split('/').map(short => match short.words().list() {
-    ["out:", ..] => "{short}\n"
-    [result] => "? ? {result} ?\n"
-    else => "? {short} ?\n"
-  })
-
-  replayed = replay.replay(books.parse("batters: Asha, Ben, Cal, Dev\n" + lines.join("")))
-  described = report.describe_card(Card(replayed))
+  described = report.describe_card(Card(replay.replay(short_book(short_lines))))
   described.lines().map(line => copy line)
 }
 
@@ -76,13 +69,7 @@ test "a wicket has the team's runs after its delivery, and that delivery's numbe
     == ["Total: 3/2 in 1.0 overs", "Wicket 1: Ben, at 2 on 0.6", "Wicket 2: Cal, at 3 on 1.1"]
 }
 
-fn refusal(short_lines: Str) -> Text {
-  _ = card_for(short_lines) catch problem {
-    return "{problem.line_number else 0}: {problem.message}"
-  }
-
-  "accepted"
-}
+fn refusal(short_lines: Str) -> Text { refusal_of(() => card_for(short_lines)) }
 
 test "there's no card if a batter is seen after he's out" {
   seen = each("Asha! .", "Asha! 5p", "Asha! W / out: Asha!")

@@ -1,3 +1,5 @@
+import ./helpers { spell_refusal }
+
 const original = """
   batters: Asha, Ben, Cal, Dev
   0.1 Asha W  0/1
@@ -16,10 +18,7 @@ const original = """
 // Returns the text that's left, or the line at which the removal was refused and why.
 fn attempt(typed: Str, place: Str) -> Text {
   var scorebook = book.parse(typed)
-  _ = remove(edit scorebook, places.parse(place)) catch problem {
-    return "{problem.line_number else 0}: {problem.message}"
-  }
-
+  _ = remove(edit scorebook, places.parse(place)) catch problem { return spell_refusal(problem) }
   scorebook.typed()
 }
 

@@ -1,4 +1,5 @@
 import ./book as books
+import ./helpers { refusal_of, short_book, shorten }
 
 const order = "batters: Asha, Ben, Cal, Dev\n"
 
@@ -66,10 +67,9 @@ test "a certain score, or a ball that moves no over's end, is kept and doesn't s
   expect replayed.contradictions() == ["2/0 v 1/0", "0.2 v 0.1"]
 }
 
-// Replays some dots and then lines such as "0.7! ? wd / ? ? 1", and returns those without scores.
+// Replays some dots and then these lines, and returns what the lines became.
 fn after_dots(dots: Size, short_lines: Str) -> Text {
-  typed = "? ? . ?\n".repeat(dots) + short_lines.replace(" / ", " ?\n") + " ?"
-  replay_lines([typed]).lines()[dots..].map(line => copy line.cut_last(' ').0).join(" / ")
+  shorten(replay(short_book(". / ".repeat(dots) + short_lines)).lines()[dots..])
 }
 
 test "the next over's first number ends an over, once that has had a legal ball" {
@@ -149,10 +149,7 @@ test "an out line names the striker for W, and the other batter for Wn" {
   expect replayed.lines()[5] == "out:\tCal\t# backing up"
 }
 
-fn refusal(lines: [Str]) -> Text {
-  _ = replay_lines(lines) catch problem { return "{problem.line_number else 0}: {problem.message}" }
-  "accepted"
-}
+fn refusal(lines: [Str]) -> Text { refusal_of(() => replay_lines(lines)) }
 
 test "an out line has to be the only one for a delivery that has a wicket" {
   out = each("out: ?", "out: Asha!, b Jones")

@@ -3,6 +3,7 @@
 import random
 import ./book as books
 import ./card { Card }
+import ./helpers { spell_refusal }
 import ./report
 
 const team = ["A", "B", "C", "D", "E", "F"]
@@ -377,10 +378,7 @@ fn check_change(before: Modeled, request: Request, heading: Str, expected: Model
     == heading + rewrites + model_moves(before, after) + contradictions + after.totals
   expect report.has_contradictions(revised.replayed) == (contradictions != "")
 
-  scorecard = report.describe_card(Card(revised.replayed)) catch problem {
-    "{problem.line_number else 0}: {problem.message}"
-  }
-
+  scorecard = report.describe_card(Card(revised.replayed)) catch problem { spell_refusal(problem) }
   expect scorecard == model_card(after.log, after.overs)
 }
 

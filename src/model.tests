@@ -80,6 +80,8 @@ fn spell_score(number: Int) -> Text { "{number / 10}/{number % 10}" }
 // It numbers a ball as a hundred times its over, plus the legal balls before it in that over.
 fn spell_ball(number: Int) -> Text { "{number / 100}.{number % 100 + 1}" }
 
+fn spell_player(number: Int) -> Text { team[number % 6] }
+
 // A delivery, with the batters at its ends after its trades. `seen` has the players who are named
 // as certain on it or on its out line, each with that line's number.
 pub data Logged {
@@ -112,31 +114,158 @@ fn seen_out(below: [Row]) -> Int? {
   none
 }
 
-fn trade(edit lineup: List<Int>, player: Int, end: Int) {
-  match lineup.find(player) {
-    none => lineup[end] = player
-    some(at) if at < 2 => lineup.swap(at, end)
+// The innings so far.
+data Play {
+  lineup: List<Int> = [0, 1, 2, 3, 4, 5],  // The batters at the two ends, then those to come.
+  runs: [Int; 6] = [0; 6],
+  extras: Int = 0,
+  wickets: Int = 0,
+  overs: List<Int> = [],  // The legal balls in each over that has ended.
+  balls: Int = 0,         // Those in the one that hasn't.
+  to_bowl: Int = 6,       // Those that are still to come in it.
+  due_out: Int? = none,   // Whom the laws dismissed on the last ball, until an out line is read.
+  log: List<Logged> = [],
+}
+
+fn Play.number(self) -> Int { @overs.size * 100 + @balls }
+
+fn Play.score(self) -> Int { (@runs.sum() + @extras) * 10 + @wickets }
+
+// Where a batter is in the lineup. `which` is 0 for the striker and 1 for the other.
+fn Play.end_of(self, which: Int) -> Int { (@overs.size + which) % 2 }
+
+fn Play.batter(self, which: Int) -> Int { @lineup[@end_of(which)] }
+
+fn Play.end_over(edit self) {
+  @overs.push(@balls)
+  (@balls, @to_bowl) = (0, 6)
+}
+
+fn Play.see_number(edit self, seen: Str) {
+  if seen == "{@overs.size + 1}.1" and @balls > 0 {
+    @end_over()
+  } else if @overs.last() is some(last) and seen == "{@overs.size - 1}.{last + 1}" and @balls == 0 {
+    (@balls, @to_bowl) = (last, 1)
+    _ = @overs.pop()
+  }
+}
+
+fn Play.trade(edit self, player: Int, which: Int) {
+  end = @end_of(which)
+  match @lineup.find(player) {
+    none => @lineup[end] = player
+    some(at) if at < 2 => @lineup.swap(at, end)
     some(at) => {
       // He moves up the order, a place at a time, until he's next in.
-      for place in reverse 2..at { lineup.swap(place, place + 1) }
-      lineup.swap(2, end)
+      for place in reverse 2..at { @lineup.swap(place, place + 1) }
+      @lineup.swap(2, end)
     }
   }
+}
+
+// Makes a delivery's trades, and returns its batter. `victim` is whoever was seen dismissed on it.
+// Returns none if the two who were seen can't fit.
+fn Play.see_batters(edit self, edit delivery: Bowled, victim: Int?) -> Figure? {
+  var name = Figure("batter", @batter(0), edit delivery.batter, spell_player)
+  if delivery.batter is :seen(n) { @trade(Int(n) % 6, 0) }
+
+  @due_out = none
+  if delivery.ball.is_out and delivery.ball.leaves is some(which) {
+    @due_out = @batter(which)
+    if victim is some(player) { @trade(player, which) }
+  }
+
+  if name.seen is none { name.scored = team[@batter(0)] }
+  if name.seen is some(seen) and seen != team[@batter(0)] { return none }
+  name
+}
+
+fn Play.bowl(edit self, ball: Ball) {
+  @runs[@batter(0)] += ball.bat
+  @extras += ball.extras
+  if ball.leaves is some(which) {
+    end = @end_of(which)
+    if ball.is_out { @wickets += 1 } else { @lineup.push(@lineup[end]) }
+    if @wickets < 5 { @lineup[end] = @lineup.remove(2) }
+  }
+
+  for _ in 0..ball.ran { @lineup.swap(0, 1) }
+  if ball.counts { (@balls, @to_bowl) = (@balls + 1, @to_bowl - 1) }
+  if @to_bowl == 0 { @end_over() }
+}
+
+// A row's text, without its layout or its comment, and the figures in it.
+data Written { text: Text = "", figures: List<Figure> = [] }
+
+fn Play.write_delivery(edit self, edit delivery: Bowled, victim: Int?, line: Int) -> Written? {
+  if @wickets == 5 { return none }
+  number = Figure("ball", @number(), edit delivery.number, spell_ball)
+  if number.seen is some(seen) { @see_number(seen) }
+  name = try @see_batters(edit delivery, victim)
+  @log.push(Logged {
+    line,
+    ball: delivery.ball,
+    number: spell_ball(@number()),
+    ends: [@batter(0), @batter(1)],
+    seen: if delivery.batter is :seen(n) { [(Int(n) % 6, line)] } else { [] },
+  })
+
+  @bowl(delivery.ball)
+  score = Figure("score", @score(), edit delivery.score, spell_score)
+  Written {
+    text: "{number.typed()}\t{name.typed()}\t{delivery.ball.typed}\t{score.typed()}\t",
+    figures: [number, name, score],
+  }
+}
+
+fn Play.write_out_line(edit self, edit mark: Mark, how: Text?, line: Int) -> Written? {
+  name = Figure("dismissed batter", try @due_out.take(), edit mark, spell_player)
+  edit wicket = @log[@log.size - 1]
+  if how is some(given) { wicket.how = given }
+  if mark is :seen(n) { wicket.seen.push((Int(n) % 6, line)) }
+
+  ending = how.map(given => ", {given}") else ""
+  Written { text: "out: {name.typed()}{ending}\t", figures: [name] }
+}
+
+fn Play.write_total(self, counted: Counted, edit mark: Mark) -> Written {
+  (label, figure) = match counted {
+    :player(at) => (team[at], Figure("{team[at]}'s runs", @runs[at], edit mark, n => "{n}"))
+    :extras => ("extras", Figure("extras", @extras, edit mark, n => "{n}"))
+    :total => ("total", Figure("total", @score(), edit mark, spell_score))
+  }
+
+  Written { text: "= {label} {figure.typed()}\t", figures: [figure] }
+}
+
+fn Play.write_row(edit self, edit rows: List<Row>, index: Int, line: Int) -> Written? {
+  victim = seen_out(rows[index + 1..])
+  match edit rows[index].event {
+    :remark => Written {}
+    :bowled(delivery) => @write_delivery(edit delivery, victim, line)
+    :out(mark) =>
+      @write_out_line(edit mark, if index % 3 == 0 { none } else { "b Jones {index}" }, line)
+    :counted(counted, mark) => @write_total(counted, edit mark)
+  }
+}
+
+// The report's last line.
+fn Play.totals(self) -> Text {
+  var totals = ""
+  for player, name in team { totals.add("{name} {@runs[player]} + ") }
+  totals + "extras {@extras} = {@runs.sum() + @extras}/{@wickets}\n"
+}
+
+fn Play.overs_bowled(self) -> Text {
+  if @balls < 6 { "{@overs.size}.{@balls}" } else { "{@overs.size + 1}.0" }
 }
 
 // Returns none if there's a delivery after the side is all out, or an out line that doesn't fit.
 // Each mark that's `agreed` becomes the figure that it agrees with. The rows in `gone` are left
 // out.
 pub fn score_book(edit rows: List<Row>, gone: [Int] = []) -> Modeled? {
-  // The batters at the two ends, then those to come, in order.
-  var lineup: List<Int> = [0, 1, 2, 3, 4, 5]
-  var runs = [0; 6], extras = 0, wickets = 0
-
-  // The legal balls in each over that has ended, in the one that hasn't, and still to come in it.
-  var overs = List<Int>(), balls = 0, to_bowl = 6
-  var text = "batters: {team.join(", ")}\n", figures = List<List<Figure>>()
-  var dismissed = Map<Int, Text>(), log = List<Logged>(), line_numbers = List<Int>()
-  var due_out: Int? = none  // Whom the laws dismissed on the last ball, until an out line is read.
+  var play = Play {}, text = "batters: {team.join(", ")}\n"
+  var line_numbers = List<Int>(), figures = List<List<Figure>>(), dismissed = Map<Int, Text>()
   for index in 0..rows.size {
     line = index + 2 - gone.count(at => at < index)
     line_numbers.push(line)
@@ -145,96 +274,24 @@ pub fn score_book(edit rows: List<Row>, gone: [Int] = []) -> Modeled? {
       continue
     }
 
-    victim = seen_out(rows[index + 1..])
-    edit row = rows[index]
-    text.add(row.layout.indent)
-    match edit row.event {
-      :remark => figures.push([])
-      :bowled(delivery) => {
-        if wickets == 5 { return none }
-        ball = delivery.ball
-        number = Figure("ball", overs.size * 100 + balls, edit delivery.number, spell_ball)
-        if number.seen == "{overs.size + 1}.1" and balls > 0 {
-          overs.push(balls)
-          (balls, to_bowl) = (0, 6)
-        } else if overs.last() is some(last)
-            and number.seen == "{overs.size - 1}.{last + 1}"
-            and balls == 0 {
-          (balls, to_bowl) = (last, 1)
-          _ = overs.pop()
-        }
-
-        end = overs.size % 2
-        var name = Figure("batter", lineup[end], edit delivery.batter, n => team[n % 6])
-        if delivery.batter is :seen(n) { trade(edit lineup, Int(n) % 6, end) }
-
-        due_out = none
-        if ball.is_out and ball.leaves is some(which) {
-          due_out = lineup[(end + which) % 2]
-          if victim is some(player) { trade(edit lineup, player, (end + which) % 2) }
-          dismissed[index] = team[lineup[(end + which) % 2]]
-        }
-
-        if name.seen is none { name.scored = team[lineup[end]] }
-        if name.seen is some(seen) and seen != team[lineup[end]] { return none }
-
-        log.push(Logged {
-          line,
-          ball,
-          number: spell_ball(overs.size * 100 + balls),
-          ends: [lineup[end], lineup[1 - end]],
-          seen: if delivery.batter is :seen(n) { [(Int(n) % 6, line)] } else { [] },
-        })
-
-        runs[lineup[end]] += ball.bat
-        extras += ball.extras
-        if ball.leaves is some(which) {
-          if ball.is_out { wickets += 1 } else { lineup.push(lineup[(end + which) % 2]) }
-          if wickets < 5 { lineup[(end + which) % 2] = lineup.remove(2) }
-        }
-
-        for _ in 0..ball.ran { lineup.swap(0, 1) }
-        if ball.counts { (balls, to_bowl) = (balls + 1, to_bowl - 1) }
-        if to_bowl == 0 {
-          overs.push(balls)
-          (balls, to_bowl) = (0, 6)
-        }
-
-        total = (runs.sum() + extras) * 10 + wickets
-        score = Figure("score", total, edit delivery.score, spell_score)
-        text.add("{number.typed()}\t{name.typed()}\t{ball.typed}\t{score.typed()}\t")
-        figures.push([number, name, score])
-      }
-      :out(mark) => {
-        name = Figure("dismissed batter", try due_out.take(), edit mark, n => team[n % 6])
-        text.add("out: {name.typed()}{if index % 3 == 0 { "" } else { ", b Jones {index}" }}\t")
-        figures.push([name])
-
-        edit wicket = log[log.size - 1]
-        if index % 3 != 0 { wicket.how = "b Jones {index}" }
-        if mark is :seen(n) { wicket.seen.push((Int(n) % 6, line)) }
-      }
-      :counted(counted, mark) => {
-        total = (runs.sum() + extras) * 10 + wickets
-        (label, figure) = match counted {
-          :player(at) => (team[at], Figure("{team[at]}'s runs", runs[at], edit mark, n => "{n}"))
-          :extras => ("extras", Figure("extras", extras, edit mark, n => "{n}"))
-          :total => ("total", Figure("total", total, edit mark, spell_score))
-        }
-
-        text.add("= {label} {figure.typed()}\t")
-        figures.push([figure])
-      }
+    written = try play.write_row(edit rows, index, line)
+    Row { event, layout } = rows[index]
+    text.add("{layout.indent}{written.text}# remark {index}{layout.ending}")
+    figures.push(written.figures)
+    if event is :bowled(_) and play.log.last()?.dismissed() is some(player) {
+      dismissed[index] = team[player]
     }
-
-    text.add("# remark {index}{row.layout.ending}")
   }
 
-  var totals = ""
-  for player, name in team { totals.add("{name} {runs[player]} + ") }
-  totals.add("extras {extras} = {runs.sum() + extras}/{wickets}\n")
-  bowled = if balls < 6 { "{overs.size}.{balls}" } else { "{overs.size + 1}.0" }
-  Modeled { text, line_numbers, figures, dismissed, totals, overs: bowled, log }
+  Modeled {
+    text,
+    line_numbers,
+    figures,
+    dismissed,
+    totals: play.totals(),
+    overs: play.overs_bowled(),
+    log: play.log,
+  }
 }
 
 // The report's lists of what was rewritten and of what's contradicted, with their headings.
@@ -272,13 +329,15 @@ pub fn moved_wickets(before: Modeled, after: Modeled) -> Text {
 
 fn Logged.leaver(self) -> Int? { @ends[try @ball.leaves] }
 
-fn Logged.dismisses(self, player: Int) -> Bool { @ball.is_out and @leaver() == player }
+fn Logged.dismissed(self) -> Int? {
+  if @ball.is_out { @leaver() } else { none }
+}
 
 fn batting(log: [Logged], player: Int) -> Text {
   last = log.last_where(each => each.ends.has(player)) else return "did not bat"
   faced = log.filter(each => each.ends[0] == player).map(each => each.ball)
   balls = faced.count(ball => ball.counts or ball.typed.contains("nb"))
-  ending = if last.dismisses(player) {
+  ending = if last.dismissed() == player {
     last.how
   } else if last.leaver() == player {
     "retired"
@@ -295,13 +354,13 @@ pub fn card(log: [Logged], overs: Str) -> Text {
   var total = 0, falls = List<Text>()
   for at, delivery in log {
     for (player, line) in delivery.seen {
-      if log[..at].first_where(each => each.dismisses(player)) is some(wicket) {
+      if log[..at].first_where(each => each.dismissed() == player) is some(wicket) {
         return "{line}: {team[player]} was already out on line {wicket.line}"
       }
     }
 
     total += delivery.ball.bat + delivery.ball.extras
-    if delivery.ball.is_out and delivery.leaver() is some(player) {
+    if delivery.dismissed() is some(player) {
       falls.push("Wicket {falls.size + 1}: {team[player]}, at {total} on {delivery.number}\n")
     }
   }

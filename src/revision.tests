@@ -86,62 +86,79 @@ test "a change to any short book agrees with the model" (
   check_removal(rows, before.size)
 }
 
+// What an innings is drawn with. It ends after `deliveries`, or when the side is all out. The
+// scorer saw who faced about one delivery in `seen_one_in`.
+data Draw {
+  deliveries: Int,
+  seen_one_in: Int = 15,
+  has_few_wickets: Bool = false,
+  has_out_lines: Bool = false,
+  has_certain_numbers: Bool = false,
+}
+
+fn draw_innings(edit rng: random.Rng, draw: Draw) -> List<Row> {
+  var events = List<Event>(), wickets = 0
+  for bowled in 0..draw.deliveries {
+    var ball = draw_ball(edit rng)
+    if ball.is_out and draw.has_few_wickets { ball = draw_ball(edit rng) }
+    number: Mark = if draw.has_certain_numbers { draw_number(edit rng, bowled) } else { :unmarked }
+    batter: Mark = if rng.below(draw.seen_one_in) == 0 { draw_seen(edit rng) } else { :unmarked }
+    events.push(:bowled(Bowled { ball, number, batter }))
+    if not ball.is_out { continue }
+
+    if draw.has_out_lines { events.append(draw_after_wicket(edit rng)) }
+    wickets += 1
+    if wickets == 5 { break }
+  }
+
+  events.map(event => Row { event })
+}
+
+fn draw_ball(edit rng: random.Rng) -> Ball { Ball.all[rng.below(Ball.all.size)] }
+
+fn draw_seen(edit rng: random.Rng) -> Mark { :seen(u16(rng.below(6))) }
+
+// The numbers are close to the true ones, so that many of them move the end of an over.
+fn draw_number(edit rng: random.Rng, bowled: Int) -> Mark {
+  over = bowled / 8 + rng.below(2)
+  near = u16(over * 100 + if rng.below(3) == 0 { 0 } else { rng.below(8) })
+  if rng.below(3) > 0 { :seen(near) } else { :unmarked }
+}
+
+// Most wickets get an out line, and some get a batter's total before it.
+fn draw_after_wicket(edit rng: random.Rng) -> List<Event> {
+  var events = List<Event>()
+  if rng.below(3) == 0 { events.push(:counted(:player(rng.below(6)), :unmarked)) }
+  marks = [Mark.unmarked, :agreed, draw_seen(edit rng)]
+  if rng.below(4) > 0 { events.push(:out(marks[rng.below(3)])) }
+  events
+}
+
 // Generated lists are short and full of observations, which would hide a wrong striker.
 test "a change to a long innings with few observations agrees with the model" (
   seed: u64,
   ball: Ball,
 ) {
-  var rng = random.new(seed), rows = List<Row>(), wickets = 0
-  while rows.size < 60 and wickets < 5 {
-    var next = Ball.all[rng.below(Ball.all.size)]
-    if next.is_out { next = Ball.all[rng.below(Ball.all.size)] }
-    if next.is_out { wickets += 1 }
-    batter: Mark = if rng.below(15) == 0 { :seen(u16(rng.below(6))) } else { :unmarked }
-    rows.push(Row { event: :bowled(Bowled { ball: next, batter }) })
-  }
-
+  var rng = random.new(seed)
+  rows = draw_innings(edit rng, Draw { deliveries: 60, has_few_wickets: true })
   check_correction(rows, rng.below(rows.size), ball)
   check_removal(rows, rng.below(rows.size))
 }
 
 test "a change to an innings with out lines agrees with the model" (seed: u64) {
-  var rng = random.new(seed), rows = List<Row>(), deliveries = List<Int>(), wickets = 0
-  while deliveries.size < 30 and wickets < 5 {
-    ball = Ball.all[rng.below(Ball.all.size)]
-    batter: Mark = if rng.below(15) == 0 { :seen(u16(rng.below(6))) } else { :unmarked }
-    deliveries.push(rows.size)
-    rows.push(Row { event: :bowled(Bowled { ball, batter }) })
-    if not ball.is_out { continue }
-
-    wickets += 1
-    if rng.below(3) == 0 {
-      rows.push(Row { event: :counted(:player(rng.below(6)), :unmarked) })
-    }
-
-    marks = [Mark.unmarked, :agreed, :seen(u16(rng.below(6)))]
-    if rng.below(4) > 0 { rows.push(Row { event: :out(marks[rng.below(3)]) }) }
-  }
-
-  for index in deliveries {
-    check_correction(rows, index, Ball.all[rng.below(Ball.all.size)])
+  var rng = random.new(seed)
+  rows = draw_innings(edit rng, Draw { deliveries: 30, has_out_lines: true })
+  for index, row in rows {
+    if row.event is not :bowled(_) { continue }
+    check_correction(rows, index, draw_ball(edit rng))
     check_removal(rows, index)
   }
 }
 
-// The numbers are close to the true ones, so that many of them move the end of an over.
 test "a change to an innings with certain numbers agrees with the model" (seed: u64) {
-  var rng = random.new(seed), rows = List<Row>(), wickets = 0
-  while rows.size < 24 and wickets < 5 {
-    over = rows.size / 8 + rng.below(2)
-    near = u16(over * 100 + if rng.below(3) == 0 { 0 } else { rng.below(8) })
-    number: Mark = if rng.below(3) > 0 { :seen(near) } else { :unmarked }
-    batter: Mark = if rng.below(6) == 0 { :seen(u16(rng.below(6))) } else { :unmarked }
-    ball = Ball.all[rng.below(Ball.all.size)]
-    if ball.is_out { wickets += 1 }
-    rows.push(Row { event: :bowled(Bowled { ball, number, batter }) })
-  }
-
-  check_correction(rows, rng.below(rows.size), Ball.all[rng.below(Ball.all.size)])
+  var rng = random.new(seed)
+  rows = draw_innings(edit rng, Draw { deliveries: 24, seen_one_in: 6, has_certain_numbers: true })
+  check_correction(rows, rng.below(rows.size), draw_ball(edit rng))
   check_removal(rows, rng.below(rows.size))
 }
 

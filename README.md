@@ -1,21 +1,15 @@
 # Cricket Scorebook Corrector
 
-`scorebook` carries a corrected delivery through a typed cricket scorebook. It works out who faced
-the later balls, rewrites the names and totals around your remarks, and tells you where the replay
-contradicts something that you marked as certain. It prints the scorecard too.
+`scorebook` is a command for a cricket scorer who has typed up an innings and then finds a mistake
+in it. If a two was really a single, every later score is wrong, and the other batter faced the next
+ball. You give `scorebook` the right result, and it replays the innings and rewrites the names and
+totals around your remarks. It never overwrites what you've marked as certain, and it tells you
+wherever the replay contradicts that. It can also remove a ball, and print the scorecard.
 
-## Running it
+## Correcting a ball
 
-`stet build` writes the program to tmp/main. Copy that onto your PATH as `scorebook`.
-
-    scorebook correct FILE BALL RESULT   # replace one result, then replay the innings
-    scorebook remove FILE BALL           # delete one delivery, then replay the innings
-    scorebook replay FILE                # just replay, as after adding a missed ball by hand
-    scorebook card FILE                  # print the scorecard
-
-The first three rewrite the file in place. With `--dry-run`, they only report what would change.
-
-Say that match.txt holds this:
+Run `stet build`, which writes the program to tmp/main, and copy that onto your PATH as `scorebook`.
+Then save this as match.txt:
 
     # Away to Little Snoring, 12 June
     batters: Asha, Ben, Cal
@@ -24,14 +18,16 @@ Say that match.txt holds this:
     0.2  Asha   4   6/0   # through the covers
     0.3  Asha   wd  7/0
     0.3  Asha!  1   8/0   # I'm sure this was Asha
-    0.4  Ben    W   8/1   # bowled
+    0.4  Ben    W   8/1
+    out: Ben, c Patel b Jones
 
     = Asha    7
     = Ben     0
     = extras  1
     = total   8/1
 
-The two was really a single:
+Each delivery has the ball's number, the batter, the result and the score. The `!` marks a name that
+the scorer is certain of. Now say that the two on ball 0.1 was really a single:
 
     $ scorebook correct match.txt 0.1 1
     Corrected line 4: 2 -> 1
@@ -41,60 +37,32 @@ The two was really a single:
       line 6: batter Asha -> Ben, score 7/0 -> 6/0
       line 7: score 8/0 -> 7/0
       line 8: score 8/1 -> 7/1
-      line 10: Asha's runs 7 -> 2
-      line 11: Ben's runs 0 -> 4
-      line 13: total 8/1 -> 7/1
+      line 11: Asha's runs 7 -> 2
+      line 12: Ben's runs 0 -> 4
+      line 14: total 8/1 -> 7/1
     Contradictions:
       line 7: you saw batter Asha, but the replay has Ben
     Asha 2 + Ben 4 + Cal 0 + extras 1 = 7/1
 
+The file now holds the corrected book. The single put Ben on strike, so the four is his. He would
+have faced line 7 too, but the scorer saw Asha there, so Asha keeps that run and the disagreement is
+reported. The examples below go on from this corrected file.
+
+## The commands
+
+    scorebook correct FILE BALL RESULT   # replace one result, then replay the innings
+    scorebook remove FILE BALL           # delete one delivery, then replay the innings
+    scorebook replay FILE                # just replay, as after adding a missed ball by hand
+    scorebook card FILE                  # print the scorecard
+
+The first three rewrite the file in place. With `--dry-run`, they only report what would change.
+
 BALL is the number that the file has now. A wide, a no-ball or a line between balls shares its
-number with the next ball, so name one of those by its line, as in
-`scorebook correct match.txt line:6 2wd`.
-
-If a delivery has a wicket both before and after the correction, but a different batter is now out,
-it's listed between the rewrites and the contradictions:
-
-    Wickets moved:
-      line 5: Ben -> Asha
-
-A wicket that the correction adds or takes away hasn't moved, even if an out line's name changes.
-
-Who was out before is the name that your file had: the out line's, or failing that, for a `W`, the
-delivery's batter. Where neither gives a name (`?` isn't one), it comes from a replay of the
-uncorrected book, and if that would be refused, the wicket is left out. Moves don't affect the exit
-code, and `replay` lists none.
+number with the next ball, so name one of those by its line, as in `line:6`.
 
 The exit code is 0 if all agrees, 1 if there are contradictions (the file is still rewritten), 2 if
 the command was refused or the file couldn't be read or saved, and 3 if the report couldn't be
 printed.
-
-### Removing a ball
-
-`remove` deletes a delivery's line, and any out line that belongs to it. It can be a wide or a line
-between balls too. Every other line stays. For the book above, before its correction:
-
-    $ scorebook remove match.txt line:6
-    Removed line 6: wd
-      0.3  Asha   wd  7/0
-    Rewritten:
-      line 6: score 8/0 -> 7/0
-      line 7: score 8/1 -> 7/1
-      line 11: extras 1 -> 0
-      line 12: total 8/1 -> 7/1
-    Asha 7 + Ben 0 + Cal 0 + extras 0 = 7/1
-
-BALL, `--dry-run`, the exit codes and the report are as for `correct`.
-
-- The first line has the delivery's old line number, and ends `, with its out line` if it had one.
-  Then each deleted line is quoted exactly as you typed it, so that you can put it back. The rest
-  numbers the lines as the saved file has them, in a dry run too.
-- If the report can't be printed, the first line and the quotes go to standard error.
-- `Wickets moved` compares each delivery that's left with itself before the removal.
-- The book is judged after the removal, so that can mend one that's refused. A refusal leaves the
-  file as it was, and numbers the lines as they still stand.
-- A delivery is refused if it or its out line has anything marked as certain. Take off the `!`
-  first.
 
 ## The file
 
@@ -124,6 +92,9 @@ A file is UTF-8 text whose lines end with LF or CR LF, and it holds one innings.
 
 Join parts with `+`, as in `nb+4`, `nb+2b` or `wd+W`. A striker who's run out at the far end while
 going for a first run is `W+x`.
+
+The replay swaps the batters after odd runs and at the end of each over. Wides and no-balls don't
+count toward an over's six legal balls. When a batter leaves, the next who's waiting replaces him.
 
 ### Between balls
 
@@ -187,18 +158,64 @@ The book is refused if an out line's delivery is missing, has no wicket or has a
 if both names are certain and can't fit: different for `W`, or the same for `Wn`. That's judged
 after any correction or removal.
 
+## Removing a ball
+
+`remove` deletes a delivery's line and any out line that belongs to it, with the comments on them.
+The delivery can be a wide or a line between balls too. Every other line stays. This shows what
+removing the wide would do:
+
+    $ scorebook remove match.txt line:6 --dry-run
+    Removed line 6: wd
+      0.3  Ben    wd  6/0
+    Rewritten:
+      line 6: score 7/0 -> 6/0
+      line 7: score 7/1 -> 6/1
+      line 12: extras 1 -> 0
+      line 13: total 7/1 -> 6/1
+    Contradictions:
+      line 6: you saw batter Asha, but the replay has Ben
+    Asha 2 + Ben 4 + Cal 0 + extras 0 = 6/1
+    Dry run: the file wasn't changed.
+
+- The first line has the delivery's old line number, and ends `, with its out line` if it had one.
+  Then each deleted line is quoted exactly as you typed it, so that you can put it back. The rest
+  numbers the lines as the saved file has them, in a dry run too.
+- If the report can't be printed, the first line and the quotes go to standard error.
+- The book is judged after the removal, so that can mend one that's refused. A refusal leaves the
+  file as it was, and numbers the lines as they still stand.
+- A delivery is refused if it or its out line has anything marked as certain. Take off the `!`
+  first.
+
+## Wickets that move
+
+A correction or a removal can leave a different batter out. The report lists each such wicket
+between the rewrites and the contradictions:
+
+    Wickets moved:
+      line 5: Ben -> Asha
+
+A wicket has moved only if its delivery has one both before and after the change. So if a correction
+adds the wicket, a new name on its out line is just a rewrite.
+
+Who was out before is the name that your file had: the out line's, or failing that, for a `W`, the
+delivery's batter. Where neither gives a name (`?` isn't one), it comes from a replay of the
+unchanged book, and if that would be refused, the wicket is left out. Moves don't affect the exit
+code, and `replay` lists none.
+
 ## The card
 
 `card` prints the replay's figures, even where the file's differ. It never writes, and ignores
-`--dry-run`. For the first book above, before its correction and with that out line:
+`--dry-run`.
 
     $ scorebook card match.txt
-    Asha: 7 off 3 (1x4, 0x6), not out
-    Ben: 0 off 1 (0x4, 0x6), c Patel b Jones
+    Asha: 2 off 2 (0x4, 0x6), not out
+    Ben: 4 off 2 (1x4, 0x6), c Patel b Jones
     Cal: did not bat
     Extras: 1 (b 0, lb 0, wd 1, nb 0, p 0)
-    Total: 8/1 in 0.4 overs
-    Wicket 1: Ben, at 8 on 0.4
+    Total: 7/1 in 0.4 overs
+    Wicket 1: Ben, at 7 on 0.4
+    Contradictions:
+      line 7: you saw batter Asha, but the replay has Ben
 
 - Balls faced include no-balls, but not wides or lines between balls. A four or a six is exactly
   that many off the bat.
@@ -213,86 +230,43 @@ Any contradictions follow the card, and the exit codes and refusals are `replay`
 refused if a certain name is of a batter who's already out, as in `Ben was already out on line 5`.
 The other commands accept that book.
 
-## What's proved, and what's tested
+## What's proved
 
-These are proved of the whole book, for every correction, removal and replay that isn't refused:
+Stet's prover has shown that these hold for every book that the program accepts.
 
-- **What you wrote stays.** A correction replaces the one result that you named, and never a certain
-  one. Every other result, every comment, indent, tab and line ending, how each batter was out, and
-  everything marked as certain stays on its line.
-- **A removal takes out exactly one delivery,** the one that you named, with any out line that
-  belongs to it and the comments on those lines. It never takes anything that's certain. All other
-  lines stay, in order.
-- **You're shown every line that a removal deletes,** in order and whole, apart from its ending, if
-  the report can be printed.
-- **Every derived name and figure is right,** on deliveries, out lines and `=` lines. A score is the
-  sum of the results so far, with their count of wickets. A ball's number counts just the legal
-  balls, in overs whose ends your certain numbers move in just the two ways above. A batter's figure
-  is the runs off the bat on the deliveries that have that name.
-- **The strike follows the laws.** The batters swap after odd runs and wherever an over ends,
-  the next who's waiting replaces one who leaves, and nobody is at both ends. A batter whom you saw
-  gets that ball's runs, and the replay goes on from there. If he was waiting, whoever he displaces
-  is next in, and the rest keep their order.
-- **The batter on an out line is the one who's out** on its delivery, whether you saw him or not.
-- **Each moved wicket is found,** with both names, and no other is. A wicket has moved if the change
-  leaves it with a batter other than the one whom your file named. If the file named nobody, it goes
-  by the earlier replay, and isn't found if that would be refused.
-- **An over has six legal balls that were really bowled,** unless a certain number says otherwise.
-  That goes by the results as you typed them, and holds again after a miscounted over.
-- **A line between balls isn't one of the six.** It adds no runs but its penalty, and takes a wicket
-  just if it has `dead`. Once whatever is certain on it or its out line has had its say, whoever
-  doesn't leave stays at the same end.
-- **The replay's total** is the extras plus the runs of the batters in the batting order.
-- **Each disagreement is found.** Those are just the names and figures that weren't the replay's.
-  Once the report is printed, the exit code is 1 if any of them was certain, and otherwise 0.
-- **The text to be saved is the whole revised book,** and reading it again gives the same book.
+- **What you wrote stays.** A correction replaces just the result that you named. A removal takes
+  just the delivery that you named and its out lines, and its report quotes them whole. No run
+  touches anything that's certain, and every other result and remark stays on its line.
+- **The names and figures are right.** Every derived one follows from the results and from what you
+  marked as certain, by the rules above. The replay's total is the batters' runs plus the extras.
+- **An over has six balls that were really bowled,** unless your certain number moves its end.
+- **Nothing is missed.** The program finds just the names and figures that disagree with the replay,
+  and just the wickets that moved. Once the report is printed, the exit code is 1 if anything
+  certain was contradicted, and otherwise 0.
+- **A card adds up.** Each batter's figures are those of the deliveries that the replay gave him,
+  and each wicket is against one batter, who never bats again.
+- **The command does as you asked,** with the file, ball and result that you gave. The text that it
+  saves is the whole revised book, and reads back as that book. A dry run and a card never save.
+- **It doesn't refuse without cause.** Once it has read the book and found the one delivery that you
+  named, it refuses only to replace or remove something certain, or for a delivery after the side is
+  all out, an out line that doesn't fit, a save that fails or, on a card, a batter seen once out.
 
-These are proved of every card:
+To judge the proofs, read the rules of scoring in src/laws.stet, and then src/harm.stet, which says
+what must never happen to a scorer. The proofs rely on Stet's libraries, and say nothing of a run
+that panics or runs out of memory. A sum that overflowed would stop the run before it saved.
 
-- **It adds up.** The batters' runs and the five kinds of extras make the total, and a batter who
-  did not bat has no runs. Each batter's runs, balls, fours and sixes are those of the deliveries
-  that the replay gave him.
-- **Each wicket is against one batter** of the batting order, with the right total and ball. Just
-  those batters are out. None of them is out twice, or at either end for a later delivery.
-- **`card` never saves the file,** and its exit code is as for a replay. It refuses what `replay`
-  does, and also a book in which a certain name is of a batter who's already out.
+## What's only tested
 
-These are proved of the command:
+- **Reading is tested.** That covers which command lines, results and lines are accepted, whether
+  they're read as you meant them, and what runs and wickets a result stands for, such as three
+  extras for `nb+2b`. The proved figures start from those.
+- **Printing is tested.** Apart from a removal's quotes, no proof shows that what the program found
+  reaches the report or the card. The same goes for a refusal's words and line, the spaces after a
+  rewritten cell, and the quotes on standard error when a report is lost.
+- **Some of the card is tested:** which kind each extra is, how the overs are written, how a batter
+  was out, and whether one who isn't out is `not out`, `retired` or `did not bat`.
+- **Saving in full or not at all is tested,** under simulated crashes, power cuts and simultaneous
+  runs.
 
-- **It uses the file, ball and result that you gave.** A dry run works out the same change, and
-  doesn't save it.
-- **It doesn't refuse without cause.** Once the command line and the book have been read, a run is
-  refused only if:
-  - you didn't name exactly one delivery
-  - it would replace or remove something certain
-  - there's a delivery after the side is all out
-  - an out line doesn't fit
-  - the file can't be saved
-  - there's no card, for the reason above
-
-**The rest of what's printed is only tested.** The proofs cover the moved wickets, disagreements and
-figures that the program works out. They don't show that each one reaches the report or the card,
-with the right names and numbers.
-
-The proofs rely on Stet's libraries, and say nothing of a run that panics or runs out of memory. A
-sum that overflowed would stop the run before it saved, and that's checked at run time. To judge the
-proofs, read the rules in src/laws.stet, and the checks on those rules in src/harm.stet.
-
-These are only tested:
-
-- What runs and wickets a result stands for, such as three extras for `nb+2b`. The proved figures
-  start from those. Which results count toward the six, or are between balls, is proved.
-- Which results and command lines are accepted.
-- That the batting order and your other lines are read as you meant them, or else refused, and the
-  messages for that.
-- How many spaces follow a rewritten cell.
-- Which line a refusal names.
-- On a card, how the overs are written, which kind each extra is, the text of how a batter was out,
-  and whether one who isn't out is `not out`, `retired` or `did not bat`.
-- The rest of the printed report, and the card. They're compared with a separate model of the laws,
-  as are whole books after a correction or a removal.
-- That a replay leaves a true book alone, on drawn matches with miscounted overs, wickets between
-  balls and early returns.
-- That the deleted lines go to standard error if the report is lost.
-- That a correction or a removal is saved in full or not at all, under simulated crashes, power cuts
-  and simultaneous runs.
+The tests also compare whole books, reports and cards with a separate model in src/model.tests. In
+src/true_books.tests they play out matches, and check that a replay leaves each true book alone.

@@ -235,7 +235,7 @@ The other commands accept that book.
 Stet's prover has shown that these hold for every book that the program accepts.
 
 - **What you wrote stays.** A correction replaces just the result that you named. A removal takes
-  just the delivery that you named and its out lines, and its report quotes them whole. No run
+  just the delivery that you named and its out lines, and its report quotes them whole. No command
   touches anything that's certain, and every other result and remark stays on its line.
 - **The names and figures are right.** Every derived one follows from the results and from what you
   marked as certain, by the rules above. The replay's total is the batters' runs plus the extras.
@@ -249,7 +249,8 @@ Stet's prover has shown that these hold for every book that the program accepts.
   saves is the whole revised book, and reads back as that book. A dry run and a card never save.
 - **It doesn't refuse without cause.** Once it has read the book and found the one delivery that you
   named, it refuses only to replace or remove something certain, or for a delivery after the side is
-  all out, an out line that doesn't fit, a save that fails or, on a card, a batter seen once out.
+  all out, an out line that doesn't fit, a save that fails or, on a card, a batter who's seen
+  after he's out.
 
 To judge the proofs, read the rules of scoring in src/laws.stet, and then src/harm.stet, which says
 what must never happen to a scorer. The proofs rely on Stet's libraries, and say nothing of a run
